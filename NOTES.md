@@ -1,0 +1,17 @@
+# Notes
+
+## Open questions about the spec
+- **Should pages be found again after a power cut?** The spec doesn't mention one, so the page map lives in memory, and a layer always starts on a blank chip. Wear and bad blocks aren't simulated either.
+- **How much spare room is "too little"?** Taken as: too little for cleaning to keep up at all, which is less than one block. Such a full chip has a long delay, so a caller may also name a deadline, and then it's too little for cleaning to keep up within that deadline.
+
+## Rules that must always hold
+1. No write takes longer in simulated time than the delay that I was promised.
+2. I read back what I last wrote. Overwriting a page midway through cleaning never revives its old value, and cleaning never loses a page.
+3. Once my capacity is accepted, no write runs out of room, whatever order I write in.
+4. A capacity is refused only if it leaves too little spare room, and then I'm told the largest one that works.
+5. Choosing a block to clean takes the same time however large my chip is.
+6. The chip's own rules are kept: a block's pages are programmed in order, and only once between erases.
+
+## Other rules
+- The chip does one thing at a time, and an erase can't be suspended. So no delay is shorter than one program and one erase.
+- Only the chip's work takes simulated time. A copy costs one read and one program.
