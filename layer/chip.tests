@@ -1,0 +1,45 @@
+fn small_chip() -> Chip {
+  Chip(
+    Geometry { blocks: 3, pages_per_block: 2, page_size: 4 },
+    Timings { read: 25us, program: 200us, erase: 2ms },
+  )
+}
+
+fn Chip.read_text(edit self, address: Size) -> Text {
+  var buffer = [u8(0); 4]
+  @read(address, edit buffer)
+  buffer.utf8_lossy()
+}
+
+test "a block's pages are programmed in order until it's full" {
+  var chip = small_chip()
+  expect chip.is_blank(1)
+  expect chip.program(1, "rain") == 2
+  expect not chip.is_blank(1) and not chip.is_full(1) and not chip.is_programmed(3)
+  expect chip.program(1, "hail") == 3
+  expect chip.is_full(1)
+  expect chip.read_text(2) == "rain"
+  expect chip.read_text(3) == "hail"
+}
+
+test "a copy outlives the erase of its source" {
+  var chip = small_chip()
+  source = chip.program(0, "rain")
+  expect chip.copy_page(source, 2) == 4
+  chip.erase(0)
+  expect chip.is_blank(0) and not chip.is_programmed(source)
+  expect chip.program(0, "snow") == source
+  expect chip.read_text(4) == "rain"
+}
+
+test "each operation moves the clock by its own time" {
+  var chip = small_chip()
+  _ = chip.program(0, "rain")
+  expect chip.elapsed == 200us
+  _ = chip.read_text(0)
+  expect chip.elapsed == 225us
+  _ = chip.copy_page(0, 1)
+  expect chip.elapsed == 450us
+  chip.erase(0)
+  expect chip.elapsed == 2450us
+}
