@@ -1,0 +1,58 @@
+// Works out how much cleaning each write has to carry, and so how long a write can take.
+//
+// The first write to a block starts the cleaning of another, the victim, whose live pages are
+// copied in beside the incoming writes. The victim has to be erased by the time that the block
+// fills, since it's the next one to be written. So a victim with `v` live pages leaves
+// `pages_per_block - v` writes to share `v` copies and one erase.
+
+import ./chip { Geometry, Timings }
+
+// A number of pages that the caller can store.
+pub type Capacity = Int where it >= 1
+
+pub type Plan {
+  pub readonly capacity: Capacity,
+  // A block is cleaned only if it has at most this many live pages. There's always such a block.
+  pub readonly max_live: Size,
+  // The most pages that one write copies.
+  pub readonly copies_per_write: Size,
+  // The most pages that a write copies if it also erases a block.
+  pub readonly copies_with_erase: Size,
+  // No write takes longer than this.
+  pub readonly max_delay: Duration,
+}
+
+// `largest` is the largest capacity that the same request would be accepted with.
+pub data TooLittleSpare { largest: Capacity }
+
+TooLittleSpare is Shown {
+  fn text(self) -> Text {
+    "too little spare room: the largest capacity that works is {@largest.with_noun("page", "pages")}"
+  }
+}
+
+// Returns the plan with the shortest delay, and the fewest copies that achieve it.
+pub fn Plan.new(geometry: Geometry, timings: Timings, capacity: Capacity) -> Plan {
+  largest = (geometry.blocks - 1) * geometry.pages_per_block
+  if capacity > largest { fail TooLittleSpare { largest } }
+
+  // The page that was just written is in the new block. The other blocks share the rest, and can't
+  // all have more than the average.
+  max_live = (capacity - 1) / (geometry.blocks - 1)
+  writes = geometry.pages_per_block - max_live
+
+  // Count the erase as the copies that would fit in its time, and share the work evenly. The write
+  // that erases then gets only the copies that the earlier ones have no time for.
+  share = (max_live + timings.erase / timings.copy_time()).ceil_div(writes)
+  copies_with_erase = max(max_live - (writes - 1) * share, 0)
+  copies_per_write = if writes == 1 {
+    max_live
+  } else {
+    (max_live - copies_with_erase).ceil_div(writes - 1)
+  }
+
+  copying = timings.copy_time() * copies_per_write
+  erasing = timings.copy_time() * copies_with_erase + timings.erase
+  max_delay = timings.program + max(copying, erasing)
+  Plan { capacity, max_live, copies_per_write, copies_with_erase, max_delay }
+}
