@@ -1,0 +1,33 @@
+// A first-in, first-out queue of blocks. Unlike a Deque, it never moves to a larger allocation, so
+// every call takes constant time.
+
+pub type BlockQueue { ring: List<u32>, front: Size, pub readonly size: Size }
+  where front < ring.size and size <= ring.size
+
+// Returns a queue that holds every block of a chip, in order.
+pub fn BlockQueue.of_all(blocks: u32) -> BlockQueue {
+  require blocks > 0
+
+  BlockQueue { ring: List.filled_by(blocks, block => u32(block)), front: 0, size: blocks }
+}
+
+pub fn BlockQueue.push(edit self, block: Size) {
+  require @size < @ring.size
+
+  @ring[@slot(@size)] = u32(block)
+  @size += 1
+}
+
+pub fn BlockQueue.pop(edit self) -> Size {
+  require @size > 0
+
+  block = @ring[@front]
+  @front = @slot(1)
+  @size -= 1
+  block
+}
+
+fn BlockQueue.slot(self, position: Size) -> Size {
+  until_wrap = @ring.size - @front
+  if position < until_wrap { @front + position } else { position - until_wrap }
+}
