@@ -32,7 +32,8 @@ TooLittleSpare is Shown {
 }
 
 // Returns the plan with the shortest delay, and the fewest copies that achieve it.
-pub fn Plan.new(geometry: Geometry, timings: Timings, capacity: Capacity) -> Plan {
+pub fn Plan.new(geometry: Geometry, timings: Timings, capacity: Capacity) -> Plan
+    fails TooLittleSpare {
   largest = (geometry.blocks - 1) * geometry.pages_per_block
   if capacity > largest { fail TooLittleSpare { largest } }
 
