@@ -16,7 +16,7 @@ pub type Timings = chip.Timings
 pub type OperationTime = chip.OperationTime
 pub type Capacity = plan.Capacity
 pub type Plan = plan.Plan
-pub type TooLittleSpare = plan.TooLittleSpare
+pub type Refusal = plan.Refusal
 
 pub type BadRequest = no_such_page(Int) | wrong_size(Size)
 
@@ -45,9 +45,13 @@ pub type Flash {
 }
 
 // Makes a layer on a new, blank chip. Its pages are numbered from 0 to `capacity - 1`.
-pub fn Flash.new(geometry: Geometry, timings: Timings, capacity: Capacity) -> Flash
-    fails TooLittleSpare {
-  accepted = Plan(geometry, timings, capacity)
+pub fn Flash.new(
+  geometry: Geometry,
+  timings: Timings,
+  capacity: Capacity,
+  deadline: Duration? = none,
+) -> Flash fails Refusal {
+  accepted = Plan(geometry, timings, capacity, deadline)
   var candidates = BlockQueue.of_all(u32(geometry.blocks))
   open = candidates.pop()
   Flash {

@@ -36,7 +36,9 @@ test "a bad request changes nothing and takes no time" {
 
 expect "{BadRequest.no_such_page(8)}" == "page 8 is outside the capacity"
 expect "{BadRequest.wrong_size(5)}" == "a buffer of 5 bytes isn't the size of a page"
-expect Flash(small, quick_erase, 17) fails TooLittleSpare { largest: 16 }
+expect Flash(small, quick_erase, 17) fails :too_little_spare(16)
+expect Flash(small, quick_erase, 9, deadline: 7us) fails :too_little_spare(8)
+expect Flash(small, quick_erase, 8, deadline: 7us).plan.max_delay == 7us
 
 test "overwriting a page midway through cleaning doesn't revive its old value" {
   var flash = Flash(small, quick_erase, 8)

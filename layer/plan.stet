@@ -22,20 +22,47 @@ pub type Plan {
   pub readonly max_delay: Duration,
 }
 
-// `largest` is the largest capacity that the same request would be accepted with.
-pub data TooLittleSpare { largest: Capacity }
+pub type Refusal =
+  // Holds the largest capacity that works on this chip, with this deadline.
+  | too_little_spare(Capacity)
+  // No capacity works. Holds the shortest deadline that this chip can meet.
+  | deadline_too_short(Duration)
 
-TooLittleSpare is Shown {
+Refusal is Shown {
   fn text(self) -> Text {
-    "too little spare room: the largest capacity that works is {@largest.with_noun("page", "pages")}"
+    match self {
+      :too_little_spare(largest) =>
+        "too little spare room: the largest capacity that works is {largest}"
+      :deadline_too_short(shortest) => "the deadline is too short: a write may need {shortest}"
+    }
   }
 }
 
-// Returns the plan with the shortest delay, and the fewest copies that achieve it.
-pub fn Plan.new(geometry: Geometry, timings: Timings, capacity: Capacity) -> Plan
-    fails TooLittleSpare {
-  largest = (geometry.blocks - 1) * geometry.pages_per_block
-  if capacity > largest { fail TooLittleSpare { largest } }
+// Returns the most pages that a chip can offer with no write taking longer than the deadline.
+fn largest_capacity(geometry: Geometry, timings: Timings, deadline: Duration?) -> Capacity {
+  limit = deadline else return (geometry.blocks - 1) * geometry.pages_per_block
+  shortest = timings.program + timings.erase
+  if limit < shortest { fail Refusal.deadline_too_short(shortest) }
+
+  pages = geometry.pages_per_block
+  copies_per_write = min((limit - timings.program) / timings.copy_time(), pages)
+  copies_with_erase = min((limit - shortest) / timings.copy_time(), pages)
+
+  // This is the largest `v` with `v <= (pages - v - 1) * copies_per_write + copies_with_erase`.
+  max_live = ((pages - 1) * copies_per_write + copies_with_erase) / (copies_per_write + 1)
+  (geometry.blocks - 1) * (max_live + 1)
+}
+
+// Returns the plan with the shortest delay, and the fewest copies that achieve it. A deadline only
+// decides whether that plan is accepted.
+pub fn Plan.new(
+  geometry: Geometry,
+  timings: Timings,
+  capacity: Capacity,
+  deadline: Duration? = none,
+) -> Plan fails Refusal {
+  largest = largest_capacity(geometry, timings, deadline)
+  if capacity > largest { fail :too_little_spare(largest) }
 
   // The page that was just written is in the new block. The other blocks share the rest, and can't
   // all have more than the average.

@@ -19,11 +19,22 @@ test pace_on_gigabit {
 
 test "a capacity that leaves less than a block spare is refused" {
   capacity = each(65_473, 65_536, Int.max_value())
-  expect Plan(gigabit, typical, capacity) fails TooLittleSpare { largest: 65_472 }
+  expect Plan(gigabit, typical, capacity) fails :too_little_spare(65_472)
 }
 
-expect "{TooLittleSpare { largest: 12 }}"
-  == "too little spare room: the largest capacity that works is 12 pages"
+expect "{Refusal.too_little_spare(12)}"
+  == "too little spare room: the largest capacity that works is 12"
+
+expect "{Refusal.deadline_too_short(2200us)}" == "the deadline is too short: a write may need 2.2ms"
+
+test "a deadline has to allow for a program and an erase" {
+  deadline = each(2199us, 0s, -1s)
+  expect Plan(gigabit, typical, 1, deadline) fails :deadline_too_short(2200us)
+}
+
+test "a distant deadline still needs a spare block" {
+  expect Plan(gigabit, typical, 65_473, 1us * (1 << 60)) fails :too_little_spare(65_472)
+}
 
 test "the delay is exact on the largest and slowest chip" {
   geometry = Geometry { blocks: 2, pages_per_block: 0x7fff_ffff, page_size: 1 }
@@ -63,4 +74,32 @@ test "the delay is the shortest that any sharing of the work gives" {
     expect Plan(geometry, timings, capacity).max_delay
       == delay_by_dealing(geometry, timings, capacity)
   }
+}
+
+test "a refusal names the last capacity whose delay meets the deadline" {
+  geometry = each_small_geometry()
+  timings = each_timings()
+  delays = List.filled_by(
+    geometry.pages() - geometry.pages_per_block,
+    at => Plan(geometry, timings, at + 1).max_delay,
+  )
+  for slack in 0..=64 {
+    deadline = timings.program + timings.erase + 1us * slack
+    largest = (try delays.find_last_where(delay => delay <= deadline)) + 1
+    for capacity in 1..=largest {
+      expect Plan(geometry, timings, capacity, deadline).max_delay <= deadline
+    }
+
+    expect refusal_of(geometry, timings, largest + 1, deadline) == :too_little_spare(largest)
+  }
+}
+
+fn refusal_of(
+  geometry: Geometry,
+  timings: Timings,
+  capacity: Capacity,
+  deadline: Duration,
+) -> Refusal? {
+  _ = Plan(geometry, timings, capacity, deadline) catch refusal { return refusal }
+  none
 }
