@@ -122,3 +122,40 @@ test "so does any chip" (
   var flash = Flash(geometry, timings, largest - Int(spare) % largest)
   compare_with_list(edit flash, :scattered, seed)
 }
+
+// All that decides what later writes will do, which is everything but the clock and the bytes.
+fn Flash.state(self) -> List<Int> {
+  var state: List<Int> = [@open, @victim, @cursor]
+  for used in @chip.used { state.push(used) }
+
+  // Pages are interchangeable, so it doesn't matter which one is at a live address.
+  for address in 0..@chip.geometry.pages() { state.push(Int(@map.page_at(address) is none)) }
+
+  var waiting = copy @candidates
+  while waiting.size > 0 { state.push(waiting.pop()) }
+  state
+}
+
+// Tries every write in every state that any sequence of writes can reach.
+fn slowest_possible_write(take start: Flash) -> Duration {
+  var slowest = 0s, seen = Set<List<Int>>(), pending: List<Flash> = [start]
+  while pending.pop() is some(flash) {
+    for page in 0..flash.plan.capacity {
+      var next = flash
+      slowest = max(slowest, next.write(page, "x"))
+      if seen.add(next.state()) { pending.push(next) }
+    }
+  }
+
+  slowest
+}
+
+test "on a tiny chip, the slowest possible write takes exactly the stated delay" {
+  (blocks, pages_per_block) = each((2, 1), (5, 1), (2, 6), (3, 4), (4, 2))
+  geometry = Geometry { blocks, pages_per_block, page_size: 1 }
+  timings = Timings { ..quick_erase, erase: each(1us, 4us, 9us) }
+  for capacity in 1..=geometry.pages() - pages_per_block {
+    flash = Flash(geometry, timings, capacity)
+    expect slowest_possible_write(flash) == flash.plan.max_delay
+  }
+}
