@@ -108,6 +108,12 @@ test "every capacity keeps its delay and its data" {
   }
 }
 
+test "so does a chip with a real one's blocks and timings" {
+  geometry = Geometry { blocks: 1024, pages_per_block: 64, page_size: 4 }
+  var flash = Flash(geometry, Timings { read: 25us, program: 200us, erase: 2ms }, 58_311)
+  compare_with_list(edit flash, :scattered, 1)
+}
+
 type Side = Int where 2 <= it <= 20
 
 test "so does any chip" (
