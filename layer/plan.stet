@@ -5,6 +5,8 @@
 // fills, since it's the next one to be written. So a victim with `v` live pages leaves
 // `pages_per_block - v` writes to share `v` copies and one erase.
 
+part plan_lemmas
+
 import ./chip { Geometry, Timings }
 
 // A number of pages that the caller can store.
@@ -40,6 +42,12 @@ Refusal is Shown {
 
 // Returns the most pages that a chip can offer with no write taking longer than the deadline.
 fn largest_capacity(geometry: Geometry, timings: Timings, deadline: Duration?) -> Capacity {
+  claim never panics
+  claim fails == (deadline is some(given) and given < timings.program + timings.erase)
+  claim if succeeds {
+    result == (geometry.blocks - 1) * (most_live(geometry, timings, deadline) + 1)
+  }
+
   limit = deadline else return (geometry.blocks - 1) * geometry.pages_per_block
   shortest = timings.program + timings.erase
   if limit < shortest { fail Refusal.deadline_too_short(shortest) }
@@ -50,6 +58,8 @@ fn largest_capacity(geometry: Geometry, timings: Timings, deadline: Duration?) -
 
   // This is the largest `v` with `v <= (pages - v - 1) * copies_per_write + copies_with_erase`.
   max_live = ((pages - 1) * copies_per_write + copies_with_erase) / (copies_per_write + 1)
+  proof live_limit(pages, copies_per_write, copies_with_erase, 0)
+  proof mul_monotonic(max_live + 1, pages, geometry.blocks - 1)
   (geometry.blocks - 1) * (max_live + 1)
 }
 
@@ -61,12 +71,50 @@ pub fn Plan.new(
   capacity: Capacity,
   deadline: Duration? = none,
 ) -> Plan fails Refusal {
+  claim never panics
+  claim if succeeds {
+    result.capacity == capacity and result.suits(geometry, timings)
+  }
+
+  claim if succeeds and deadline is some(limit) { result.max_delay <= limit }
+
+  // No other plan would have worked where this refuses, or been quicker where it doesn't.
+  claim every other: Plan {
+    if other.capacity == capacity and other.suits(geometry, timings) {
+      if succeeds {
+        result.max_delay <= other.max_delay
+      } else {
+        deadline is some(limit) and other.max_delay > limit
+      }
+    }
+  } by {
+    if other.capacity == capacity and other.suits(geometry, timings) {
+      quotient_bound(capacity - 1, geometry.blocks - 1, other.max_live + 1)
+      is_within_largest(geometry, timings, deadline, other)
+      if succeeds { no_plan_is_quicker(geometry, timings, result, other) }
+    }
+  }
+
   largest = largest_capacity(geometry, timings, deadline)
+  prove every other: Plan {
+    if other.suits(geometry, timings) and other.capacity > largest {
+      deadline is some(limit) and other.max_delay > limit
+    }
+  } by {
+    is_within_largest(geometry, timings, deadline, other)
+  }
+
   if capacity > largest { fail :too_little_spare(largest) }
 
   // The page that was just written is in the new block. The other blocks share the rest, and can't
   // all have more than the average.
   max_live = (capacity - 1) / (geometry.blocks - 1)
+  proof quotient_bound(
+    capacity - 1,
+    geometry.blocks - 1,
+    most_live(geometry, timings, deadline) + 1,
+  )
+  proof deadline_pace_works(geometry, timings, deadline, max_live)
   writes = geometry.pages_per_block - max_live
 
   // Count the erase as the copies that would fit in its time, and share the work evenly. The write
@@ -79,8 +127,41 @@ pub fn Plan.new(
     (max_live - copies_with_erase).ceil_div(writes - 1)
   }
 
+  proof even_sharing_keeps_up(max_live, writes, share, copies_per_write, copies_with_erase)
+  proof product_grows(timings.copy_time().micros(), copies_per_write, 120_000_000, 1 << 32)
+  proof product_grows(timings.copy_time().micros(), copies_with_erase, 120_000_000, 1 << 32)
   copying = timings.copy_time() * copies_per_write
   erasing = timings.copy_time() * copies_with_erase + timings.erase
   max_delay = timings.program + max(copying, erasing)
+  proof even_sharing_is_best(
+    timings,
+    max_live,
+    writes,
+    share,
+    copies_per_write,
+    copies_with_erase,
+    copies_within(geometry, timings, deadline, 0),
+    copies_within(geometry, timings, deadline, timings.erase.micros()),
+  )
   Plan { capacity, max_live, copies_per_write, copies_with_erase, max_delay }
+}
+
+// Whether a plan's numbers are enough for its capacity on a chip, and its delay is what they cost.
+pub spec fn Plan.suits(self, geometry: Geometry, timings: Timings) -> Bool {
+  @capacity <= (geometry.blocks - 1) * (@max_live + 1)
+    and keeps_up(geometry.pages_per_block, @max_live, @copies_per_write, @copies_with_erase)
+    and @max_delay.micros() == delay_micros(timings, @copies_per_write, @copies_with_erase)
+}
+
+// Whether a victim with `live` pages is erased before its copies and the writes overfill `room`.
+pub spec fn keeps_up(room: Int, live: Int, per_write: Int, with_erase: Int) -> Bool {
+  0 <= with_erase <= per_write
+    and 0 <= live < room
+    and live <= (room - live - 1) * per_write + with_erase
+}
+
+pub spec fn delay_micros(timings: Timings, per_write: Int, with_erase: Int) -> Int {
+  copy_time = timings.read.micros() + timings.program.micros()
+  timings.program.micros()
+    + max(per_write * copy_time, with_erase * copy_time + timings.erase.micros())
 }

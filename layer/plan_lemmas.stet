@@ -1,0 +1,167 @@
+// The arithmetic behind the plan's claims. None of it is compiled.
+
+part of plan
+
+// How many copies a write can fit into the deadline, beside other work that takes `other_micros`.
+spec fn copies_within(
+  geometry: Geometry,
+  timings: Timings,
+  deadline: Duration?,
+  other_micros: Int,
+) -> Int {
+  limit = deadline else return geometry.pages_per_block
+  time = limit.micros() - timings.program.micros() - other_micros
+  min(time / timings.copy_time().micros(), geometry.pages_per_block)
+}
+
+// The most live pages that a victim can have if every write does all that the deadline allows.
+spec fn most_live(geometry: Geometry, timings: Timings, deadline: Duration?) -> Int {
+  per_write = max(copies_within(geometry, timings, deadline, 0), 0)
+  with_erase = copies_within(geometry, timings, deadline, timings.erase.micros())
+  ((geometry.pages_per_block - 1) * per_write + with_erase) / (per_write + 1)
+}
+
+proof fn live_limit(room: Int, per_write: Int, with_erase: Int, live: Int) {
+  require room >= 1, 0 <= with_erase <= per_write, live >= 0
+
+  spec most = ((room - 1) * per_write + with_erase) / (per_write + 1)
+  claim 0 <= most < room
+  claim keeps_up(room, live, per_write, with_erase) == (live <= most)
+
+  mul_nonnegative(room - 1, per_write)
+  quotient_bound((room - 1) * per_write + with_erase, per_write + 1, room)
+  quotient_bound((room - 1) * per_write + with_erase, per_write + 1, live)
+}
+
+proof fn deadline_pace_works(geometry: Geometry, timings: Timings, deadline: Duration?, live: Int) {
+  require if deadline is some(limit) { limit >= timings.program + timings.erase }
+  require 0 <= live <= most_live(geometry, timings, deadline)
+
+  spec per_write = copies_within(geometry, timings, deadline, 0)
+  spec with_erase = copies_within(geometry, timings, deadline, timings.erase.micros())
+  claim keeps_up(geometry.pages_per_block, live, per_write, with_erase)
+  claim if deadline is some(limit) {
+    delay_micros(timings, per_write, with_erase) <= limit.micros()
+  }
+
+  live_limit(geometry.pages_per_block, per_write, with_erase, live)
+  if deadline is some(limit) {
+    time = limit.micros() - timings.program.micros()
+    quotient_bound(time, timings.copy_time().micros(), per_write)
+    quotient_bound(time - timings.erase.micros(), timings.copy_time().micros(), with_erase)
+  }
+}
+
+// Whether these are the numbers that `Plan.new` gets by limiting each write to `share` copies.
+spec fn is_shared(live: Int, writes: Int, share: Int, per_write: Int, with_erase: Int) -> Bool {
+  live >= 0
+    and writes >= 1
+    and with_erase == max(live - (writes - 1) * share, 0)
+    and per_write == if writes == 1 { live } else { (live - with_erase).ceil_div(writes - 1) }
+}
+
+proof fn even_sharing_keeps_up(
+  live: Int,
+  writes: Int,
+  share: Int,
+  per_write: Int,
+  with_erase: Int,
+) {
+  require is_shared(live, writes, share, per_write, with_erase), share >= 0, share * writes >= live
+  claim keeps_up(live + writes, live, per_write, with_erase)
+  claim per_write <= share and per_write <= live
+}
+
+proof fn even_sharing_is_best(
+  timings: Timings,
+  live: Int,
+  writes: Int,
+  share: Int,
+  per_write: Int,
+  with_erase: Int,
+  other_per_write: Int,
+  other_with_erase: Int,
+) {
+  require is_shared(live, writes, share, per_write, with_erase)
+  require share == (live + timings.erase / timings.copy_time()).ceil_div(writes)
+  require keeps_up(live + writes, live, other_per_write, other_with_erase)
+  claim delay_micros(timings, per_write, with_erase)
+    <= delay_micros(timings, other_per_write, other_with_erase)
+
+  copy_time = timings.copy_time().micros()
+  erase_copies = timings.erase / timings.copy_time()
+  other_share = max(other_per_write, other_with_erase + erase_copies)
+  even_sharing_keeps_up(live, writes, share, per_write, with_erase)
+  prove erase_copies * copy_time <= timings.erase.micros() < (erase_copies + 1) * copy_time
+  prove share <= other_share by {
+    mul_monotonic(other_per_write, other_share, writes - 1)
+    scaling_keeps_order(other_share, share, writes)
+  }
+
+  mul_monotonic(per_write, other_share, copy_time)
+  if with_erase <= other_with_erase {
+    mul_monotonic(with_erase, other_with_erase, copy_time)
+  } else {
+    scaling_keeps_order(other_per_write, share, writes - 1)
+    mul_monotonic(with_erase + erase_copies + 1, other_per_write, copy_time)
+  }
+}
+
+// Having less to copy can only help.
+pub proof fn easier_keeps_up(room: Int, live: Int, per_write: Int, with_erase: Int, fewer: Int) {
+  require keeps_up(room, live, per_write, with_erase), 0 <= fewer <= live
+  claim keeps_up(room, fewer, per_write, with_erase)
+}
+
+proof fn is_within_largest(geometry: Geometry, timings: Timings, deadline: Duration?, plan: Plan) {
+  require plan.suits(geometry, timings)
+
+  spec is_in_time = if deadline is some(limit) { plan.max_delay <= limit }
+  claim plan.max_delay >= timings.program + timings.erase
+  claim if is_in_time {
+    plan.capacity <= (geometry.blocks - 1) * (most_live(geometry, timings, deadline) + 1)
+  }
+
+  copy_time = timings.copy_time().micros()
+  mul_nonnegative(plan.copies_with_erase, copy_time)
+  if not is_in_time { return }
+  pages = geometry.pages_per_block
+  per_write = copies_within(geometry, timings, deadline, 0)
+  with_erase = copies_within(geometry, timings, deadline, timings.erase.micros())
+  if deadline is some(limit) {
+    time = limit.micros() - timings.program.micros()
+    quotient_bound(time, copy_time, plan.copies_per_write)
+    quotient_bound(time - timings.erase.micros(), copy_time, plan.copies_with_erase)
+  }
+
+  prove 0 <= with_erase <= per_write
+  prove keeps_up(pages, plan.max_live, per_write, with_erase) by {
+    scaling_keeps_order(plan.copies_per_write, per_write, pages - plan.max_live - 1)
+    scaling_keeps_order(0, pages - plan.max_live - 1, per_write)
+  }
+
+  live_limit(pages, per_write, with_erase, plan.max_live)
+  mul_monotonic(plan.max_live, most_live(geometry, timings, deadline), geometry.blocks - 1)
+}
+
+proof fn no_plan_is_quicker(geometry: Geometry, timings: Timings, plan: Plan, other: Plan) {
+  require plan.suits(geometry, timings),
+    other.suits(geometry, timings),
+    plan.max_live <= other.max_live
+
+  spec live = plan.max_live
+  spec writes = geometry.pages_per_block - live
+  spec share = (live + timings.erase / timings.copy_time()).ceil_div(writes)
+
+  require is_shared(live, writes, share, plan.copies_per_write, plan.copies_with_erase)
+
+  claim plan.max_delay <= other.max_delay
+
+  easier_keeps_up(
+    geometry.pages_per_block, other.max_live, other.copies_per_write, other.copies_with_erase, live,
+  )
+  even_sharing_is_best(
+    timings, live, writes, share, plan.copies_per_write, plan.copies_with_erase,
+    other.copies_per_write, other.copies_with_erase,
+  )
+}
