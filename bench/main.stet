@@ -26,10 +26,10 @@ fn measure(geometry: Geometry, percent_full: Int) {
 
   nanoseconds = (Clock.monotonic() - start).micros() * 1000 / writes
   mean = (flash.elapsed() - simulated_start) / writes
-  if slowest > flash.plan.max_delay { panic("a write took longer than its stated delay") }
+  if slowest > flash.plan().max_delay { panic("a write took longer than its stated delay") }
 
   Console.print("{geometry.blocks} blocks of {geometry.page_size}-byte pages, {percent_full}% full")
-  Console.print("  simulated: mean {mean}, slowest {slowest}, bound {flash.plan.max_delay}")
+  Console.print("  simulated: mean {mean}, slowest {slowest}, bound {flash.plan().max_delay}")
   Console.print("  real: {nanoseconds} ns a write")
 }
 

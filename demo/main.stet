@@ -19,7 +19,7 @@ fn largest_flash() -> Flash {
 
 fn main() {
   var flash = largest_flash()
-  plan = flash.plan
+  plan = flash.plan()
   Console.print(
     "A write copies up to {plan.copies_per_write} pages, and takes up to {plan.max_delay}"
   )

@@ -1,0 +1,145 @@
+import random
+
+// An erase takes as long as one copy, so cleaning is spread over as many writes as it can be.
+const quick_erase = Timings { read: 1us, program: 3us, erase: 4us }
+const small = Geometry { blocks: 3, pages_per_block: 8, page_size: 4 }
+
+fn new_log(geometry: Geometry, timings: Timings, capacity: Int) -> PageLog {
+  PageLog(geometry, timings, Plan(geometry, timings, capacity))
+}
+
+fn PageLog.contents_of(edit self, page: Size) -> List<u8> {
+  var buffer = List.filled(@chip.geometry.page_size, u8(0))
+  expect @read(page, edit buffer)
+  buffer
+}
+
+fn PageLog.timed_write(edit self, page: Size, contents: [u8]) -> Duration {
+  start = @chip.elapsed
+  @write(page, contents)
+  @chip.elapsed - start
+}
+
+test "overwriting a page midway through cleaning doesn't revive its old value" {
+  var log = new_log(small, quick_erase, 8)
+  for page in 0..3 { log.write(page, "old{page}") }
+  for _ in 0..14 { log.write(7, "fill") }
+
+  // Page 0 has been copied, page 1 is next, and page 2 comes after it.
+  expect log.victim == 0 and log.map.live[0] == 2 and log.cursor == 1
+  overwritten = each(0..3)
+  log.write(overwritten, "new!")
+
+  for _ in 0..50 {
+    for page in 0..3 {
+      expected = if page == overwritten { "new!" } else { "old{page}" }
+      expect log.contents_of(page) == expected.bytes
+    }
+
+    log.write(7, "fill")
+  }
+}
+
+type Workload = in_order | scattered | one_page | fullest_block
+
+fn PageLog.next_page(self, workload: Workload, turn: Int, edit rng: random.Rng) -> Int {
+  match workload {
+    :in_order => turn % @plan.capacity
+    :scattered => rng.below(@plan.capacity)
+    :one_page => 0
+    :fullest_block => @page_in_fullest_block()
+  }
+}
+
+// Overwriting this page keeps the blocks evenly filled, which is what makes cleaning hardest.
+fn PageLog.page_in_fullest_block(self) -> Int {
+  fullness = List.filled_by(@plan.capacity, page => {
+    address = @map.address_of(page) else panic("every page has been written")
+    block = address / @chip.geometry.pages_per_block
+    if block == @open or block == @victim { 0 } else { Int(@map.live[block]) }
+  })
+
+  fullness.find_max_by(live => live) else panic("a capacity is at least 1")
+}
+
+// Fills the layer and then runs a workload, beside a plain list of each page's latest value.
+fn compare_with_list(edit log: PageLog, workload: Workload, seed: u64) {
+  var rng = random.new(seed), latest = List.filled(log.plan.capacity, u32(0))
+  for turn in 0..8 * log.chip.geometry.pages() {
+    page = if turn < latest.size { turn } else { log.next_page(workload, turn, edit rng) }
+    if turn >= latest.size { expect log.contents_of(page).le32(0) == latest[page] }
+
+    latest[page] = u32(turn)
+    expect log.timed_write(page, latest[page].le_bytes()) <= log.plan.max_delay
+  }
+
+  for page, value in latest { expect log.contents_of(page).le32(0) == value }
+}
+
+test "every capacity keeps its delay and its data" {
+  geometry = Geometry { blocks: each(2, 3, 6), pages_per_block: each(1, 2, 5, 12), page_size: 4 }
+  timings = Timings { ..quick_erase, erase: each(1us, 4us, 13us) }
+  workload = each(Workload.all)
+  for capacity in 1..=geometry.pages() - geometry.pages_per_block {
+    var log = new_log(geometry, timings, capacity)
+    compare_with_list(edit log, workload, u64(capacity))
+  }
+}
+
+test "so does a chip with a real one's blocks and timings" {
+  geometry = Geometry { blocks: 1024, pages_per_block: 64, page_size: 4 }
+  var log = new_log(geometry, Timings { read: 25us, program: 200us, erase: 2ms }, 58_311)
+  compare_with_list(edit log, :scattered, 1)
+}
+
+type Side = Int where 2 <= it <= 20
+
+test "so does any chip" (
+  blocks: Side,
+  pages_per_block: Side,
+  timings: Timings,
+  spare: u8,
+  seed: u64,
+) {
+  geometry = Geometry { blocks, pages_per_block, page_size: 4 }
+  largest = geometry.pages() - pages_per_block
+  var log = new_log(geometry, timings, largest - Int(spare) % largest)
+  compare_with_list(edit log, :scattered, seed)
+}
+
+// All that decides what later writes will do, which is everything but the clock and the bytes.
+fn PageLog.state(self) -> List<Int> {
+  var state: List<Int> = [@open, @victim, @cursor]
+  for used in @chip.used { state.push(used) }
+
+  // Pages are interchangeable, so it doesn't matter which one is at a live address.
+  for address in 0..@chip.geometry.pages() { state.push(Int(@map.page_at(address) is none)) }
+
+  var waiting = copy @candidates
+  while waiting.size > 0 { state.push(waiting.pop()) }
+  state
+}
+
+// Tries every write in every state that any sequence of writes can reach.
+fn slowest_possible_write(take start: PageLog) -> Duration {
+  var slowest = 0s, seen = Set<List<Int>>(), pending: List<PageLog> = [start]
+  while pending.pop() is some(log) {
+    for page in 0..log.plan.capacity {
+      var next = log
+      slowest = max(slowest, next.timed_write(page, "x"))
+      if seen.add(next.state()) { pending.push(next) }
+    }
+  }
+
+  slowest
+}
+
+test "on a tiny chip, the slowest possible write takes exactly the stated delay" {
+  (blocks, pages_per_block) = each((2, 1), (5, 1), (2, 6), (3, 4), (4, 2))
+  geometry = Geometry { blocks, pages_per_block, page_size: 1 }
+  timings = Timings { ..quick_erase, erase: each(1us, 4us, 9us) }
+  for capacity in 1..=geometry.pages() - pages_per_block {
+    log = new_log(geometry, timings, capacity)
+    expect slowest_possible_write(log) == log.plan.max_delay
+  }
+}
