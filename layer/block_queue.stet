@@ -1,18 +1,24 @@
 // A first-in, first-out queue of blocks. Unlike a Deque, it never moves to a larger allocation, so
 // every call takes constant time.
 
+import cost
+
 pub type BlockQueue { ring: List<u32>, front: Size, pub readonly size: Size }
   where front < ring.size and size <= ring.size
 
 // Returns a queue that holds every block of a chip, in order.
 pub fn BlockQueue.of_all(blocks: u32) -> BlockQueue {
   require blocks > 0
+  claim result.capacity() == blocks and result.items() == range_list(0, blocks)
 
   BlockQueue { ring: List.filled_by(blocks, block => u32(block)), front: 0, size: blocks }
 }
 
 pub fn BlockQueue.push(edit self, block: Size) {
-  require @size < @ring.size
+  require @size < @ring.size, block <= u32.max_value()
+  claim never panics
+  claim cost.steps() <= 0
+  claim @items() == (old self).items() + [block] and @capacity() == (old self).capacity()
 
   @ring[@slot(@size)] = u32(block)
   @size += 1
@@ -20,6 +26,9 @@ pub fn BlockQueue.push(edit self, block: Size) {
 
 pub fn BlockQueue.pop(edit self) -> Size {
   require @size > 0
+  claim never panics
+  claim cost.steps() <= 0
+  claim (old self).items() == [result] + @items() and @capacity() == (old self).capacity()
 
   block = @ring[@front]
   @front = @slot(1)
@@ -30,4 +39,22 @@ pub fn BlockQueue.pop(edit self) -> Size {
 fn BlockQueue.slot(self, position: Size) -> Size {
   until_wrap = @ring.size - @front
   if position < until_wrap { @front + position } else { position - until_wrap }
+}
+
+pub spec fn BlockQueue.capacity(self) -> Int { @ring.size }
+
+pub spec fn BlockQueue.items(self) -> [Int] {
+  claim result.size == @size
+
+  range_list(0, @size).map(
+    position => Int(
+      @ring[
+        if @front + position < @ring.size {
+          @front + position
+        } else {
+          @front + position - @ring.size
+        }
+      ]
+    )
+  )
 }

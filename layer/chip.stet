@@ -29,9 +29,14 @@ pub type Chip {
   pub readonly used: List<u32>,
   bytes: List<u8>,
 }
+  claim @used.size == @geometry.blocks and @bytes.size == @geometry.pages() * @geometry.page_size
+  claim every count in @used { count <= @geometry.pages_per_block }
 
 // Returns a chip with every block erased.
 pub fn Chip.new(geometry: Geometry, timings: Timings) -> Chip {
+  claim result.geometry == geometry and result.timings == timings and result.elapsed == 0s
+  claim every count in result.used { count == 0 }
+
   Chip {
     geometry,
     timings,
@@ -49,7 +54,12 @@ pub fn Chip.is_programmed(self, address: Size) -> Bool {
 }
 
 pub fn Chip.read(edit self, address: Size, edit buffer: [u8]) {
-  require @is_programmed(address), buffer.size == @geometry.page_size
+  require address < @geometry.pages(), @is_programmed(address), buffer.size == @geometry.page_size
+  claim never panics
+  claim buffer == @page_bytes(address)
+  claim identical(self, Chip { ..old self, elapsed: old @elapsed + @timings.read })
+
+  proof scaling_keeps_order(address, @geometry.pages(), @geometry.page_size)
 
   start = address * @geometry.page_size
   buffer.copy_from(@bytes[start..start + buffer.size])
@@ -59,34 +69,102 @@ pub fn Chip.read(edit self, address: Size, edit buffer: [u8]) {
 // Programs the next page of a block, and returns its address. There's no way to name another page,
 // so none can be programmed twice or out of order.
 pub fn Chip.program(edit self, block: Size, contents: [u8]) -> Size {
-  require not @is_full(block), contents.size == @geometry.page_size
+  require block < @geometry.blocks, not @is_full(block), contents.size == @geometry.page_size
+  claim never panics
+  claim @has_appended(old self, block, result, contents)
+  claim @elapsed == old @elapsed + @timings.program
 
   address = @use_next_page(block)
   start = address * @geometry.page_size
   @bytes[start..start + contents.size].copy_from(contents)
+  proof other_pages_are_kept(old @bytes, @bytes, @geometry, address)
   @elapsed += @timings.program
   address
 }
 
 // Reads a page, programs it as the next page of a block, and returns its new address.
 pub fn Chip.copy_page(edit self, source: Size, block: Size) -> Size {
-  require @is_programmed(source), not @is_full(block)
+  require source < @geometry.pages(), @is_programmed(source)
+  require block < @geometry.blocks, not @is_full(block)
+  claim never panics
+  claim @has_appended(old self, block, result, (old self).page_bytes(source))
+  claim @elapsed == old @elapsed + @timings.read + @timings.program
 
   address = @use_next_page(block)
   size = @geometry.page_size
+  proof scaling_keeps_order(source, @geometry.pages(), size)
   @bytes.copy_items(source * size, address * size, size)
+  proof other_pages_are_kept(old @bytes, @bytes, @geometry, address)
   @elapsed += @timings.copy_time()
   address
 }
 
 // The bytes are left as they are, since no page can be read until it's programmed again.
 pub fn Chip.erase(edit self, block: Size) {
+  require block < @geometry.blocks
+
   @used[block] = 0
   @elapsed += @timings.erase
 }
 
 fn Chip.use_next_page(edit self, block: Size) -> Size {
+  require block < @geometry.blocks, not @is_full(block)
+
+  proof scaling_keeps_order(block, @geometry.blocks, @geometry.pages_per_block)
   address = block * @geometry.pages_per_block + @used[block]
+  proof scaling_keeps_order(address, @geometry.pages(), @geometry.page_size)
   @used[block] += 1
   address
+}
+
+// The claims above are written in terms of these definitions, which are never compiled.
+
+pub spec fn Chip.page_bytes(self, address: Int) -> [u8] {
+  page_in(@bytes, @geometry.page_size, address)
+}
+
+spec fn page_in(bytes: [u8], size: Int, address: Int) -> [u8] {
+  opaque
+
+  start = address * size
+  if 0 <= start <= start + size <= bytes.size { bytes[start..start + size] } else { [] }
+}
+
+// Whether a block has gained one page, at this address and with these contents, and no other page
+// has changed.
+pub spec fn Chip.has_appended(
+  self,
+  before: Chip,
+  block: Size,
+  address: Size,
+  contents: [u8],
+) -> Bool {
+  @geometry == before.geometry
+    and @timings == before.timings
+    and block < @geometry.blocks
+    and address < @geometry.pages()
+    and address / @geometry.pages_per_block == block
+    and address % @geometry.pages_per_block == before.used[block]
+    and (every other in 0..@geometry.blocks {
+      @used[other] == before.used[other] + Int(other == block)
+    })
+    and @page_bytes(address) == contents
+    and every other in 0..@geometry.pages() {
+      other == address or @page_bytes(other) == before.page_bytes(other)
+    }
+}
+
+proof fn other_pages_are_kept(before: [u8], after: [u8], geometry: Geometry, address: Int) {
+  spec size = geometry.page_size
+
+  require after.size == before.size
+  require every at in 0..after.size {
+    address * size <= at < address * size + size or after[at] == before[at]
+  }
+
+  claim every other in 0..geometry.pages() {
+    other == address or page_in(after, size, other) == page_in(before, size, other)
+  } by {
+    scaling_keeps_order(other, address, size)
+  }
 }
