@@ -1,6 +1,6 @@
 // Laws about several calls. This file is only here for its proofs, and users can't import it.
 
-import ./steadyflash { Capacity, Geometry, Plan, Refusal, Timings }
+import ./steadyflash { Capacity, Flash, Geometry, Plan, Refusal, Timings }
 
 fn refusal(
   geometry: Geometry,
@@ -23,4 +23,36 @@ pub proof fn refusal_names_the_largest(
   claim if refusal(geometry, timings, asked, deadline) is some(:too_little_spare(largest)) {
     (refusal(geometry, timings, retried, deadline) is none) == (retried <= largest)
   }
+}
+
+// A layer is refused exactly as its plan is.
+pub fn refusal_of_flash(
+  geometry: Geometry,
+  timings: Timings,
+  capacity: Capacity,
+  deadline: Duration?,
+) -> Refusal? {
+  claim result == refusal(geometry, timings, capacity, deadline)
+
+  _ = Flash(geometry, timings, capacity, deadline) catch reason { return reason }
+  none
+}
+
+// A page keeps its new value through any writes to other pages, whatever cleaning was under way.
+pub fn overwrite_then_read(
+  edit flash: Flash,
+  page: Int,
+  contents: [u8],
+  later: [(Int, List<u8>)],
+) -> List<u8>? {
+  claim if succeeds { result == contents }
+
+  flash.write(page, contents)
+  for (other, other_contents) in later {
+    invariant flash.contents(page) == contents
+
+    if other != page { flash.write(other, other_contents) }
+  }
+
+  flash.read(page)
 }

@@ -26,6 +26,8 @@ BadRequest is Shown {
 }
 
 pub type Flash { log: PageLog }
+  claim @log.is_ready()
+  claim every pub method { @log.has_same_setup(old @log) }
 
 // Makes a layer on a new, blank chip. Its pages are numbered from 0 to `capacity - 1`.
 pub fn Flash.new(
@@ -34,6 +36,15 @@ pub fn Flash.new(
   capacity: Capacity,
   deadline: Duration? = none,
 ) -> Flash fails Refusal {
+  claim if succeeds { result.plan() == Plan(geometry, timings, capacity, deadline) }
+  claim if succeeds {
+    result.log.chip.geometry == geometry and result.log.chip.timings == timings
+  }
+
+  claim if succeeds {
+    every page: Int { result.contents(page) is none }
+  }
+
   accepted = Plan(geometry, timings, capacity, deadline)
   Flash { log: PageLog(geometry, timings, accepted) }
 }
@@ -41,24 +52,55 @@ pub fn Flash.new(
 // The capacity, the copies that a write carries and the guaranteed delay. They never change.
 pub fn Flash.plan(self) -> Plan { @log.plan }
 
+pub fn Flash.page_size(self) -> Size { @log.chip.geometry.page_size }
+
 // The simulated time that all reads and writes so far have taken.
 pub fn Flash.elapsed(self) -> Duration { @log.chip.elapsed }
 
 // Returns what was last written to a page, or none if nothing has been.
 pub fn Flash.read(edit self, page: Int) -> List<u8>? fails BadRequest {
-  var contents = List.filled(@log.chip.geometry.page_size, u8(0))
+  claim never panics
+  claim succeeds == (0 <= page < @plan().capacity)
+  claim if succeeds { result == @contents(page) }
+  claim every other: Int { @contents(other) == (old self).contents(other) }
+
+  var contents = List.filled(@page_size(), u8(0))
   if @read_into(page, edit contents) { contents } else { none }
 }
 
 // Like `read`, without allocating. If nothing has been written to the page, it returns false and
 // leaves the buffer alone.
 pub fn Flash.read_into(edit self, page: Int, edit buffer: [u8]) -> Bool fails BadRequest {
+  claim never panics
+  claim never allocates
+  claim succeeds == (0 <= page < @plan().capacity and buffer.size == @page_size())
+  claim if succeeds { result == (@contents(page) is not none) }
+  claim if succeeds and result { @contents(page) == buffer } else { buffer == old buffer }
+  claim every other: Int { @contents(other) == (old self).contents(other) }
+
   @check_request(page, buffer.size)
   @log.read(page, edit buffer)
 }
 
 // Writes a whole page. Returns the simulated time that it took, at most `plan().max_delay`.
 pub fn Flash.write(edit self, page: Int, contents: [u8]) -> ignorable Duration fails BadRequest {
+  // A good request always works, so the chip never runs out of room or has a rule broken.
+  claim never panics
+  claim never allocates
+  claim terminates
+  claim succeeds == (0 <= page < @plan().capacity and contents.size == @page_size())
+  claim if fails { identical(self, old self) }
+
+  claim if succeeds {
+    result == @elapsed() - (old self).elapsed() and result <= @plan().max_delay
+  }
+
+  // Whatever cleaning it does, no other page is lost or goes back to an older value.
+  claim if succeeds { @contents(page) == contents }
+  claim every other: Int {
+    other == page or @contents(other) == (old self).contents(other)
+  }
+
   @check_request(page, contents.size)
   start = @log.chip.elapsed
   @log.write(page, contents)
@@ -67,5 +109,8 @@ pub fn Flash.write(edit self, page: Int, contents: [u8]) -> ignorable Duration f
 
 fn Flash.check_request(self, page: Int, size: Size) fails BadRequest {
   if not 0 <= page < @log.plan.capacity { fail :no_such_page(page) }
-  if size != @log.chip.geometry.page_size { fail :wrong_size(size) }
+  if size != @page_size() { fail :wrong_size(size) }
 }
+
+// What `read` would return, for use in claims.
+pub spec fn Flash.contents(self, page: Int) -> [u8]? { @log.contents(page) }

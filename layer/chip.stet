@@ -102,6 +102,7 @@ pub fn Chip.copy_page(edit self, source: Size, block: Size) -> Size {
 // The bytes are left as they are, since no page can be read until it's programmed again.
 pub fn Chip.erase(edit self, block: Size) {
   require block < @geometry.blocks
+  claim @is_blank(block) and @elapsed == old @elapsed + @timings.erase
 
   @used[block] = 0
   @elapsed += @timings.erase

@@ -4,10 +4,13 @@
 // another block, the victim. The plan makes those steps just large enough for the victim to be
 // erased by the time that the open block is full.
 
+part page_log_lemmas
+
+import cost
 import ./block_queue { BlockQueue }
 import ./chip { Chip, Geometry, Timings }
-import ./page_map { PageMap }
-import ./plan { Plan }
+import ./page_map { PageMap, count_finds_pages, some_block_is_sparse }
+import ./plan { Plan, easier_keeps_up, keeps_up }
 
 pub type PageLog {
   pub readonly plan: Plan,
@@ -23,8 +26,26 @@ pub type PageLog {
   // so there's no need to search for the emptiest.
   candidates: BlockQueue,
 }
+  claim @plan.suits(@chip.geometry, @chip.timings)
+  claim @map.geometry == @chip.geometry and @map.capacity() == @plan.capacity
+  claim @open < @chip.geometry.blocks and @victim < @chip.geometry.blocks
+  claim @candidates.capacity() == @chip.geometry.blocks
+  claim @victim == @open or @map.live[@victim] <= @plan.max_live
+  claim @victim == @open or @victim * @chip.geometry.pages_per_block <= @cursor
+  claim are_candidates(@candidates.items(), @map.live, @plan.max_live, @open, @victim)
+  claim every page in 0..@plan.capacity {
+    if @map.address_of(page) is some(address) {
+      @chip.is_programmed(address)
+        and if @victim != @open and @map.is_in_block(page, @victim) { @cursor <= address }
+    }
+  }
 
 pub fn PageLog.new(geometry: Geometry, timings: Timings, plan: Plan) -> PageLog {
+  proved require plan.suits(geometry, timings)
+  claim result.plan == plan and result.chip.geometry == geometry and result.chip.timings == timings
+  claim result.is_ready()
+  claim every page in 0..plan.capacity { result.contents(page) is none }
+
   var candidates = BlockQueue.of_all(u32(geometry.blocks))
   open = candidates.pop()
   PageLog {
@@ -39,12 +60,27 @@ pub fn PageLog.new(geometry: Geometry, timings: Timings, plan: Plan) -> PageLog 
 
 // Returns false if the page has never been written.
 pub fn PageLog.read(edit self, page: Size, edit buffer: [u8]) -> Bool {
+  proved require page < @plan.capacity, buffer.size == @chip.geometry.page_size, @is_ready()
+  claim never panics
+  claim if @contents(page) is some(stored) {
+    result and buffer == stored
+  } else {
+    not result and buffer == old buffer
+  }
+
+  claim @is_ready() and @has_same_pages(old self)
+
   address = @map.address_of(page) else return false
   @chip.read(address, edit buffer)
   true
 }
 
 pub fn PageLog.write(edit self, page: Size, contents: [u8]) {
+  proved require page < @plan.capacity, contents.size == @chip.geometry.page_size, @is_ready()
+  claim never panics
+  claim @is_ready() and @has_written(old self, page, contents)
+  claim 0 <= @micros_since(old self) <= @plan.max_delay.micros()
+
   @store(page, contents)
 
   // This has to follow the store. On a full chip, the page that it replaced is the only stale one.
@@ -54,6 +90,17 @@ pub fn PageLog.write(edit self, page: Size, contents: [u8]) {
 }
 
 fn PageLog.store(edit self, page: Size, contents: [u8]) {
+  proved require page < @plan.capacity, contents.size == @chip.geometry.page_size, @room() > 0
+  claim never panics
+  claim @has_written(old self, page, contents)
+  claim 0 <= @micros_since(old self) <= @chip.timings.program.micros()
+  claim @open == old @open and @victim == old @victim
+  claim @room() == (old self).room() - 1 and @map.live[@open] > 0
+  claim if @victim != @open {
+    @map.live[@victim] <= old @map.live[@victim] and @chip.used[@victim] == old @chip.used[@victim]
+  }
+
+  proof queue_has_room(self)
   address = @chip.program(@open, contents)
   previous = @map.place(page, address) else return
 
@@ -63,20 +110,60 @@ fn PageLog.store(edit self, page: Size, contents: [u8]) {
 
 // Takes the block that has waited longest, and so has had the most time for its pages to go stale.
 fn PageLog.choose_victim(edit self) {
+  proved require @victim == @open, @map.live[@open] > 0
+  claim never panics
+  claim cost.steps() <= 0
+  claim @victim != @open and @map.live[@victim] <= @plan.max_live
+  claim identical(self, PageLog {
+    ..old self,
+    victim: @victim,
+    cursor: @cursor,
+    candidates: @candidates,
+  })
+
+  proof some_block_is_sparse(@map, @open, @plan.max_live)
   @victim = @candidates.pop()
+  proof scaling_keeps_order(@victim, @chip.geometry.blocks, @chip.geometry.pages_per_block)
   @cursor = @victim * @chip.geometry.pages_per_block
 }
 
 fn PageLog.clean_step(edit self) {
+  proved require @victim != @open, @can_finish_in(@room() + 1)
+  claim never panics
+  claim @has_same_pages(old self) and @open == old @open and @victim == old @victim
+  claim @chip.is_blank(@victim) or @can_finish_in(@room())
+  claim 0 <= @micros_since(old self) <= @plan.max_delay.micros() - @chip.timings.program.micros()
+
   remaining = Int(@map.live[@victim])
-  for _ in 0..min(remaining, @plan.copies_per_write) { @copy_next_live_page() }
+  spec copy_micros = @chip.timings.copy_time().micros()
+  for copied in 0..min(remaining, @plan.copies_per_write) {
+    invariant @has_same_pages(old self) and @open == old @open and @victim == old @victim
+    invariant @map.live[@victim] == remaining - copied and @room() == (old self).room() - copied
+    invariant 0 <= @micros_since(old self) <= copied * copy_micros
+
+    @copy_next_live_page()
+  }
+
+  proof mul_monotonic(min(remaining, @plan.copies_per_write), @plan.copies_per_write, copy_micros)
+  proof scaling_keeps_order(remaining, @plan.copies_with_erase, copy_micros)
+  proof count_finds_pages(@map, @victim)
   if remaining <= @plan.copies_with_erase { @chip.erase(@victim) }
 }
 
 // The map is asked at the moment of copying, and not when the victim is chosen. That's what keeps a
 // page that was overwritten in between from getting its old value back.
 fn PageLog.copy_next_live_page(edit self) {
+  proved require @victim != @open, @map.live[@victim] > 0, @room() > 0
+  claim never panics
+  claim @has_same_pages(old self) and @open == old @open and @victim == old @victim
+  claim @map.live[@victim] == old @map.live[@victim] - 1 and @room() == (old self).room() - 1
+  claim 0 <= @micros_since(old self) <= @chip.timings.copy_time().micros()
+
+  proof count_finds_pages(@map, @victim)
   loop {
+    invariant identical(self, PageLog { ..old self, cursor: @cursor })
+    decreases @chip.geometry.pages() - @cursor
+
     source = @cursor
     @cursor += 1
     page = @map.page_at(source) else continue
@@ -86,8 +173,52 @@ fn PageLog.copy_next_live_page(edit self) {
 }
 
 fn PageLog.open_next_block(edit self) {
-  require @chip.is_blank(@victim)
+  proved require @victim != @open, @chip.is_blank(@victim)
+  claim never panics
+  claim @is_ready() and @has_same_pages(old self) and @micros_since(old self) == 0
 
+  proof queue_has_room(self)
   if @map.live[@open] <= @plan.max_live { @candidates.push(@open) }
   @open = @victim
+}
+
+// The claims above are written in terms of these definitions, which are never compiled.
+
+// The bytes that the chip holds for one of the caller's pages.
+pub spec fn PageLog.contents(self, page: Int) -> [u8]? {
+  if not 0 <= page < @map.capacity() { return none }
+  @chip.page_bytes(try @map.address_of(page))
+}
+
+// What holds between writes: either the open block is new, or cleaning is on schedule.
+pub spec fn PageLog.is_ready(self) -> Bool {
+  if @victim == @open { return @chip.is_blank(@open) }
+  @room() > 0 and (@chip.is_blank(@victim) or @can_finish_in(@room()))
+}
+
+spec fn PageLog.room(self) -> Int { @chip.geometry.pages_per_block - @chip.used[@open] }
+
+spec fn PageLog.can_finish_in(self, room: Int) -> Bool {
+  keeps_up(room, @map.live[@victim], @plan.copies_per_write, @plan.copies_with_erase)
+}
+
+pub spec fn PageLog.micros_since(self, before: PageLog) -> Int {
+  @chip.elapsed.micros() - before.chip.elapsed.micros()
+}
+
+pub spec fn PageLog.has_same_setup(self, before: PageLog) -> Bool {
+  @plan == before.plan
+    and @chip.geometry == before.chip.geometry
+    and @chip.timings == before.chip.timings
+}
+
+pub spec fn PageLog.has_same_pages(self, before: PageLog) -> Bool {
+  @has_same_setup(before)
+    and every page in 0..@plan.capacity { @contents(page) == before.contents(page) }
+}
+
+pub spec fn PageLog.has_written(self, before: PageLog, page: Int, contents: [u8]) -> Bool {
+  @has_same_setup(before) and @contents(page) == contents and every other in 0..@plan.capacity {
+    other == page or @contents(other) == before.contents(other)
+  }
 }
