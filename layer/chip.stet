@@ -59,8 +59,6 @@ pub fn Chip.read(edit self, address: Size, edit buffer: [u8]) {
   claim buffer == @page_bytes(address)
   claim identical(self, Chip { ..old self, elapsed: old @elapsed + @timings.read })
 
-  proof scaling_keeps_order(address, @geometry.pages(), @geometry.page_size)
-
   start = address * @geometry.page_size
   buffer.copy_from(@bytes[start..start + buffer.size])
   @elapsed += @timings.read
@@ -92,7 +90,6 @@ pub fn Chip.copy_page(edit self, source: Size, block: Size) -> Size {
 
   address = @use_next_page(block)
   size = @geometry.page_size
-  proof scaling_keeps_order(source, @geometry.pages(), size)
   @bytes.copy_items(source * size, address * size, size)
   proof other_pages_are_kept(old @bytes, @bytes, @geometry, address)
   @elapsed += @timings.copy_time()
@@ -165,7 +162,5 @@ proof fn other_pages_are_kept(before: [u8], after: [u8], geometry: Geometry, add
 
   claim every other in 0..geometry.pages() {
     other == address or page_in(after, size, other) == page_in(before, size, other)
-  } by {
-    scaling_keeps_order(other, address, size)
   }
 }

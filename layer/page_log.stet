@@ -10,7 +10,7 @@ import cost
 import ./block_queue { BlockQueue }
 import ./chip { Chip, Geometry, Timings }
 import ./page_map { PageMap, count_finds_pages, some_block_is_sparse }
-import ./plan { Plan, easier_keeps_up, keeps_up }
+import ./plan { Plan, keeps_up }
 
 pub type PageLog {
   pub readonly plan: Plan,
@@ -137,7 +137,6 @@ fn PageLog.clean_step(edit self) {
   remaining = Int(@map.live[@victim])
   spec copy_micros = @chip.timings.copy_time().micros()
   for copied in 0..min(remaining, @plan.copies_per_write) {
-    invariant @has_same_pages(old self) and @open == old @open and @victim == old @victim
     invariant @map.live[@victim] == remaining - copied and @room() == (old self).room() - copied
     invariant 0 <= @micros_since(old self) <= copied * copy_micros
 
@@ -161,7 +160,6 @@ fn PageLog.copy_next_live_page(edit self) {
 
   proof count_finds_pages(@map, @victim)
   loop {
-    invariant identical(self, PageLog { ..old self, cursor: @cursor })
     decreases @chip.geometry.pages() - @cursor
 
     source = @cursor

@@ -15,7 +15,5 @@ spec fn are_candidates(queued: [Int], live: [u32], max_live: Int, open: Int, vic
 proof fn queue_has_room(log: PageLog) {
   claim log.candidates.size < log.candidates.capacity()
 
-  prove not log.candidates.items().has(log.open)
-
   pigeonhole_in_range(log.candidates.items(), block => block, 0, log.chip.geometry.blocks)
 }

@@ -64,7 +64,6 @@ pub fn PageMap.place(edit self, page: Size, address: Size) -> Size? {
       == old @live[block] + Int(block == address / @geometry.pages_per_block) - Int(result == block)
   }
 
-  proof moving_changes_counts(@addresses, @geometry, page, u32(address))
   previous = @address_of(page)
   @addresses[page] = u32(address)
   @owners[address] = u32(page)
@@ -94,21 +93,9 @@ spec fn count_in_block(addresses: [u32], geometry: Geometry, block: Int) -> Int 
   addresses.count(address => lies_in(address, geometry, block))
 }
 
-proof fn moving_changes_counts(addresses: [u32], geometry: Geometry, page: Size, address: u32) {
-  require page < addresses.size
-  claim every block in 0..geometry.blocks {
-    count_in_block(addresses.with_item_at(page, address), geometry, block)
-      == count_in_block(addresses, geometry, block)
-        + Int(lies_in(address, geometry, block))
-        - Int(lies_in(addresses[page], geometry, block))
-  }
-}
-
 pub proof fn count_finds_pages(map: PageMap, block: Size) {
   require block < map.geometry.blocks
   claim (map.live[block] > 0) == any page in 0..map.capacity() { map.is_in_block(page, block) }
-
-  count_range(map.addresses, address => lies_in(address, map.geometry, block))
 }
 
 // If one block has a live page, the others can't all have more than their share of the rest.
@@ -119,6 +106,5 @@ pub proof fn some_block_is_sparse(map: PageMap, open: Size, max_live: Size) {
 
   if every block in 0..map.geometry.blocks { block == open or map.live[block] > max_live } {
     sum_bounds(map.live.without(open), count => Int(count), max_live + 1, max_pages)
-    sum_without(map.live, open, count => Int(count))
   }
 }

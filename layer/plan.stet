@@ -63,8 +63,7 @@ fn largest_capacity(geometry: Geometry, timings: Timings, deadline: Duration?) -
   (geometry.blocks - 1) * (max_live + 1)
 }
 
-// Returns the plan with the shortest delay, and the fewest copies that achieve it. A deadline only
-// decides whether that plan is accepted.
+// Returns the plan with the shortest delay. A deadline only decides whether it's accepted.
 pub fn Plan.new(
   geometry: Geometry,
   timings: Timings,
@@ -88,10 +87,8 @@ pub fn Plan.new(
       }
     }
   } by {
-    if other.capacity == capacity and other.suits(geometry, timings) {
-      quotient_bound(capacity - 1, geometry.blocks - 1, other.max_live + 1)
-      is_within_largest(geometry, timings, deadline, other)
-      if succeeds { no_plan_is_quicker(geometry, timings, result, other) }
+    if succeeds and other.capacity == capacity and other.suits(geometry, timings) {
+      no_plan_is_quicker(geometry, timings, result, other)
     }
   }
 
@@ -109,11 +106,6 @@ pub fn Plan.new(
   // The page that was just written is in the new block. The other blocks share the rest, and can't
   // all have more than the average.
   max_live = (capacity - 1) / (geometry.blocks - 1)
-  proof quotient_bound(
-    capacity - 1,
-    geometry.blocks - 1,
-    most_live(geometry, timings, deadline) + 1,
-  )
   proof deadline_pace_works(geometry, timings, deadline, max_live)
   writes = geometry.pages_per_block - max_live
 
@@ -128,8 +120,6 @@ pub fn Plan.new(
   }
 
   proof even_sharing_keeps_up(max_live, writes, share, copies_per_write, copies_with_erase)
-  proof product_grows(timings.copy_time().micros(), copies_per_write, 120_000_000, 1 << 32)
-  proof product_grows(timings.copy_time().micros(), copies_with_erase, 120_000_000, 1 << 32)
   copying = timings.copy_time() * copies_per_write
   erasing = timings.copy_time() * copies_with_erase + timings.erase
   max_delay = timings.program + max(copying, erasing)

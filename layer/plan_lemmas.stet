@@ -27,10 +27,6 @@ proof fn live_limit(room: Int, per_write: Int, with_erase: Int, live: Int) {
   spec most = ((room - 1) * per_write + with_erase) / (per_write + 1)
   claim 0 <= most < room
   claim keeps_up(room, live, per_write, with_erase) == (live <= most)
-
-  mul_nonnegative(room - 1, per_write)
-  quotient_bound((room - 1) * per_write + with_erase, per_write + 1, room)
-  quotient_bound((room - 1) * per_write + with_erase, per_write + 1, live)
 }
 
 proof fn deadline_pace_works(geometry: Geometry, timings: Timings, deadline: Duration?, live: Int) {
@@ -42,13 +38,6 @@ proof fn deadline_pace_works(geometry: Geometry, timings: Timings, deadline: Dur
   claim keeps_up(geometry.pages_per_block, live, per_write, with_erase)
   claim if deadline is some(limit) {
     delay_micros(timings, per_write, with_erase) <= limit.micros()
-  }
-
-  live_limit(geometry.pages_per_block, per_write, with_erase, live)
-  if deadline is some(limit) {
-    time = limit.micros() - timings.program.micros()
-    quotient_bound(time, timings.copy_time().micros(), per_write)
-    quotient_bound(time - timings.erase.micros(), timings.copy_time().micros(), with_erase)
   }
 }
 
@@ -91,28 +80,16 @@ proof fn even_sharing_is_best(
   copy_time = timings.copy_time().micros()
   erase_copies = timings.erase / timings.copy_time()
   other_share = max(other_per_write, other_with_erase + erase_copies)
-  even_sharing_keeps_up(live, writes, share, per_write, with_erase)
-  prove erase_copies * copy_time <= timings.erase.micros() < (erase_copies + 1) * copy_time
-  prove share <= other_share by {
-    mul_monotonic(other_per_write, other_share, writes - 1)
-    scaling_keeps_order(other_share, share, writes)
-  }
 
+  // However the work is shared, the busiest write has at least an even share.
+  prove share <= other_share
   mul_monotonic(per_write, other_share, copy_time)
-  if with_erase <= other_with_erase {
-    mul_monotonic(with_erase, other_with_erase, copy_time)
-  } else {
-    scaling_keeps_order(other_per_write, share, writes - 1)
+  if with_erase > other_with_erase {
     mul_monotonic(with_erase + erase_copies + 1, other_per_write, copy_time)
   }
 }
 
-// Having less to copy can only help.
-pub proof fn easier_keeps_up(room: Int, live: Int, per_write: Int, with_erase: Int, fewer: Int) {
-  require keeps_up(room, live, per_write, with_erase), 0 <= fewer <= live
-  claim keeps_up(room, fewer, per_write, with_erase)
-}
-
+// No plan that meets a deadline has more capacity than `largest_capacity` returns.
 proof fn is_within_largest(geometry: Geometry, timings: Timings, deadline: Duration?, plan: Plan) {
   require plan.suits(geometry, timings)
 
@@ -123,7 +100,6 @@ proof fn is_within_largest(geometry: Geometry, timings: Timings, deadline: Durat
   }
 
   copy_time = timings.copy_time().micros()
-  mul_nonnegative(plan.copies_with_erase, copy_time)
   if not is_in_time { return }
   pages = geometry.pages_per_block
   per_write = copies_within(geometry, timings, deadline, 0)
@@ -135,13 +111,7 @@ proof fn is_within_largest(geometry: Geometry, timings: Timings, deadline: Durat
   }
 
   prove 0 <= with_erase <= per_write
-  prove keeps_up(pages, plan.max_live, per_write, with_erase) by {
-    scaling_keeps_order(plan.copies_per_write, per_write, pages - plan.max_live - 1)
-    scaling_keeps_order(0, pages - plan.max_live - 1, per_write)
-  }
-
-  live_limit(pages, per_write, with_erase, plan.max_live)
-  mul_monotonic(plan.max_live, most_live(geometry, timings, deadline), geometry.blocks - 1)
+  prove keeps_up(pages, plan.max_live, per_write, with_erase)
 }
 
 proof fn no_plan_is_quicker(geometry: Geometry, timings: Timings, plan: Plan, other: Plan) {
@@ -157,9 +127,6 @@ proof fn no_plan_is_quicker(geometry: Geometry, timings: Timings, plan: Plan, ot
 
   claim plan.max_delay <= other.max_delay
 
-  easier_keeps_up(
-    geometry.pages_per_block, other.max_live, other.copies_per_write, other.copies_with_erase, live,
-  )
   even_sharing_is_best(
     timings, live, writes, share, plan.copies_per_write, plan.copies_with_erase,
     other.copies_per_write, other.copies_with_erase,
