@@ -25,6 +25,26 @@ pub proof fn refusal_names_the_largest(
   }
 }
 
+// A refusal blames the deadline only if no capacity would work, and names one that can be met.
+pub proof fn deadline_is_blamed_fairly(
+  geometry: Geometry,
+  timings: Timings,
+  deadline: Duration?,
+  asked: Capacity,
+  retried: Capacity,
+) {
+  claim if refusal(geometry, timings, asked, deadline) is some(:deadline_too_short(shortest)) {
+    refusal(geometry, timings, retried, deadline) is not none
+      and refusal(geometry, timings, 1, shortest) is none
+  }
+}
+
+// With no deadline, one spare block is both needed and enough.
+pub proof fn one_spare_block_works(geometry: Geometry, timings: Timings, capacity: Capacity) {
+  claim (refusal(geometry, timings, capacity, none) is none)
+    == (geometry.pages() - capacity >= geometry.pages_per_block)
+}
+
 // A layer is refused exactly as its plan is.
 pub fn refusal_of_flash(
   geometry: Geometry,
