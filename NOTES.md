@@ -14,4 +14,7 @@
 
 ## Other rules
 - The chip does one thing at a time, and an erase can't be suspended. So no delay is shorter than one program and one erase.
-- Only the chip's work takes simulated time. A copy costs one read and one program.
+- A copy costs one read and one program.
+- A read does no cleaning. It takes one chip read, or no time if the page was never written.
+- A deadline never changes the plan. It only decides whether the capacity is accepted.
+- The chip's clock is a Duration, so it stops after about 36,000 simulated years.
