@@ -60,7 +60,8 @@ pub fn PageLog.new(geometry: Geometry, timings: Timings, plan: Plan) -> PageLog 
 
 // Returns false if the page has never been written.
 pub fn PageLog.read(edit self, page: Size, edit buffer: [u8]) -> Bool {
-  proved require page < @plan.capacity, buffer.size == @chip.geometry.page_size, @is_ready()
+  require page < @plan.capacity, buffer.size == @chip.geometry.page_size
+  proved require @is_ready()
   claim never panics
   claim if @contents(page) is some(stored) {
     result and buffer == stored
@@ -76,7 +77,8 @@ pub fn PageLog.read(edit self, page: Size, edit buffer: [u8]) -> Bool {
 }
 
 pub fn PageLog.write(edit self, page: Size, contents: [u8]) {
-  proved require page < @plan.capacity, contents.size == @chip.geometry.page_size, @is_ready()
+  require page < @plan.capacity, contents.size == @chip.geometry.page_size
+  proved require @is_ready()
   claim never panics
   claim @is_ready() and @has_written(old self, page, contents)
   claim 0 <= @micros_since(old self) <= @plan.max_delay.micros()
