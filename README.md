@@ -53,7 +53,7 @@ On the chip above:
 | 65,472 | 99.9% | 63 | 16.375 ms |
 | 65,473 | | | refused |
 
-In real time, a random write to that chip at 80% full took about 260 ns, cleaning included (bench/main.stet).
+In real time, a random write to that chip at 80% full took 260 to 390 ns, cleaning included (bench/main.stet).
 
 ## What's proved
 These hold for every chip, every accepted capacity and every order of calls, if there's memory for the chip.
@@ -62,9 +62,10 @@ These hold for every chip, every accepted capacity and every order of calls, if 
 - A read returns what was last written to the page. Cleaning never loses a page, or revives the old value of one that was overwritten midway.
 - The capacity that a refusal names is accepted, as is every smaller one, and no larger one is. With no deadline, that's all but one block.
 - No other choice of copies per write gives a shorter delay by the derivation above, or would have fitted a refused capacity.
-- Choosing a block to clean takes constant time: it runs no loop, and nor does keeping the counts and the queue that it relies on.
+- When a block has to be chosen for cleaning, the queue has one, and the one at the front is empty enough.
 
 ## What's only tested
+- Choosing that block takes constant time. It's one pop from a fixed ring, and keeping the queue takes no loop either, but no claim counts the steps. The benchmark times a whole write of tiny pages at about 35 ns with 64 or 4,096 blocks, and 175 ns with 262,144, whose tables outgrow the cache.
 - The delay isn't padded. On tiny chips, trying every write in every reachable state finds one that takes exactly `max_delay`.
 - The wording of the failures, and the demo.
 

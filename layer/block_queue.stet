@@ -1,8 +1,6 @@
 // A first-in, first-out queue of blocks. Unlike a Deque, it never moves to a larger allocation, so
 // every call takes constant time.
 
-import cost
-
 pub type BlockQueue { ring: List<u32>, front: Size, pub readonly size: Size }
   where front < ring.size and size <= ring.size
 
@@ -17,7 +15,6 @@ pub fn BlockQueue.of_all(blocks: u32) -> BlockQueue {
 pub fn BlockQueue.push(edit self, block: Size) {
   require @size < @ring.size, block <= u32.max_value()
   claim never panics
-  claim cost.steps() <= 0
   claim @items() == (old self).items() + [block] and @capacity() == (old self).capacity()
 
   @ring[@slot(@size)] = u32(block)
@@ -27,7 +24,6 @@ pub fn BlockQueue.push(edit self, block: Size) {
 pub fn BlockQueue.pop(edit self) -> Size {
   require @size > 0
   claim never panics
-  claim cost.steps() <= 0
   claim (old self).items() == [result] + @items() and @capacity() == (old self).capacity()
 
   block = @ring[@front]

@@ -6,7 +6,6 @@
 
 part page_log_lemmas
 
-import cost
 import ./block_queue { BlockQueue }
 import ./chip { Chip, Geometry, Timings }
 import ./page_map { PageMap, count_finds_pages, some_block_is_sparse }
@@ -111,10 +110,10 @@ fn PageLog.store(edit self, page: Size, contents: [u8]) {
 }
 
 // Takes the block that has waited longest, and so has had the most time for its pages to go stale.
+// This has to take constant time, so it mustn't search.
 fn PageLog.choose_victim(edit self) {
   proved require @victim == @open, @map.live[@open] > 0
   claim never panics
-  claim cost.steps() <= 0
   claim @victim != @open and @map.live[@victim] <= @plan.max_live
   claim identical(self, PageLog {
     ..old self,

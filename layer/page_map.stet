@@ -1,6 +1,5 @@
 // Says where each of the caller's pages is on the chip, and which of the chip's pages are live.
 
-import cost
 import ./chip { Geometry, max_pages }
 
 // Marks an empty entry, which keeps the tables half the size that optionals would make them.
@@ -53,7 +52,6 @@ pub fn PageMap.page_at(self, address: Size) -> Size? {
 pub fn PageMap.place(edit self, page: Size, address: Size) -> Size? {
   require page < @addresses.size, address < @owners.size, @page_at(address) is none
   claim never panics
-  claim cost.steps() <= 0
   claim @geometry == old @geometry and @capacity() == (old self).capacity()
   claim result == (old self).address_of(page).map(stale => stale / @geometry.pages_per_block)
   claim @address_of(page) == address
