@@ -65,7 +65,7 @@ These hold for every chip, every accepted capacity and every order of calls, if 
 - When a block has to be chosen for cleaning, the queue has one, and the one at the front is empty enough.
 
 ## What's only tested
-- Choosing that block takes constant time. It's one pop from a fixed ring, and keeping the queue takes no loop either, but no claim counts the steps. The benchmark times a whole write of tiny pages at about 35 ns with 64 or 4,096 blocks, and 175 ns with 262,144, whose tables outgrow the cache.
+- Choosing that block takes constant time, and so does keeping the queue. test/constant_time.py counts the instructions in every write of a few workloads, and fails if the slowest has even one more with 1,024 blocks than with 16, or with 256 pages in a block than with 4. It needs valgrind, and is skipped without it. Real time does grow once the tables outgrow the cache: the benchmark times a write of tiny pages at about 35 ns with 64 or 4,096 blocks, and 175 ns with 262,144.
 - The delay isn't padded. On tiny chips, trying every write in every reachable state finds one that takes exactly `max_delay`.
 - The wording of the failures, and the demo.
 

@@ -110,7 +110,7 @@ fn PageLog.store(edit self, page: Size, contents: [u8]) {
 }
 
 // Takes the block that has waited longest, and so has had the most time for its pages to go stale.
-// This has to take constant time, so it mustn't search.
+// This has to take constant time, so it mustn't search. test/constant_time.py checks that.
 fn PageLog.choose_victim(edit self) {
   proved require @victim == @open, @map.live[@open] > 0
   claim never panics
