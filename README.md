@@ -60,6 +60,7 @@ These hold for every chip, every accepted capacity and every order of calls, if 
 - No write takes longer in simulated time than `max_delay`, which is within your deadline if you gave one.
 - A write of a whole page within the capacity always finishes and succeeds. It never runs out of room, breaks a rule of the chip or allocates. Any other write fails and changes nothing.
 - A read returns what was last written to the page. Cleaning never loses a page, or revives the old value of one that was overwritten midway.
+- A read takes exactly one chip read, or no time if the page was never written. It changes nothing but the clock, so it does no cleaning. A refused read changes nothing at all.
 - The capacity that a refusal names is accepted, as is every smaller one, and no larger one is. With no deadline, that's all but one block.
 - No other choice of copies per write gives a shorter delay by the derivation above, or would have fitted a refused capacity.
 - When a block has to be chosen for cleaning, the queue has one, and the one at the front is empty enough.

@@ -60,8 +60,10 @@ pub fn Flash.elapsed(self) -> Duration { @log.chip.elapsed }
 // Returns what was last written to a page, or none if nothing has been.
 pub fn Flash.read(edit self, page: Int) -> List<u8>? fails BadRequest {
   claim never panics
+  claim terminates
   claim succeeds == (0 <= page < @plan().capacity)
-  claim if succeeds { result == @contents(page) }
+  claim if fails { identical(self, old self) }
+  claim if succeeds { result == @contents(page) and @has_only_read(old self, page) }
   claim every other: Int { @contents(other) == (old self).contents(other) }
 
   var contents = List.filled(@page_size(), u8(0))
@@ -73,8 +75,13 @@ pub fn Flash.read(edit self, page: Int) -> List<u8>? fails BadRequest {
 pub fn Flash.read_into(edit self, page: Int, edit buffer: [u8]) -> Bool fails BadRequest {
   claim never panics
   claim never allocates
+  claim terminates
   claim succeeds == (0 <= page < @plan().capacity and buffer.size == @page_size())
-  claim if succeeds { result == (@contents(page) is not none) }
+  claim if fails { identical(self, old self) }
+  claim if succeeds {
+    result == (@contents(page) is not none) and @has_only_read(old self, page)
+  }
+
   claim if succeeds and result { @contents(page) == buffer } else { buffer == old buffer }
   claim every other: Int { @contents(other) == (old self).contents(other) }
 
@@ -114,3 +121,10 @@ fn Flash.check_request(self, page: Int, size: Size) fails BadRequest {
 
 // What `read` would return, for use in claims.
 pub spec fn Flash.contents(self, page: Int) -> [u8]? { @log.contents(page) }
+
+// Whether one chip read has gone by, or no time if the page was never written, and nothing but the
+// clock has changed. That leaves no room for any cleaning.
+pub spec fn Flash.has_only_read(self, before: Flash, page: Int) -> Bool {
+  time = if before.contents(page) is none { 0s } else { @log.chip.timings.read }
+  @elapsed() == before.elapsed() + time and @log.has_only_aged(before.log, time)
+}

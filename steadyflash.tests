@@ -19,12 +19,30 @@ test "reading an unwritten page leaves the buffer alone" {
   expect buffer == [9; 4]
 }
 
+test "a read takes one chip read or no time, even midway through cleaning" {
+  var flash = Flash(small, quick_erase, 8), buffer = [u8(0); 4]
+  for page in 0..3 { flash.write(page, "rain") }
+  for _ in 0..13 { flash.write(7, "fill") }
+
+  // This write copies the first of three live pages, and leaves the others for later.
+  expect flash.write(7, "fill") == 7us
+  start = flash.elapsed()
+  expect flash.read(5) is none and not flash.read_into(5, edit buffer)
+  expect flash.elapsed() == start
+  expect flash.read(1) == "rain".bytes and flash.read_into(2, edit buffer)
+  expect flash.elapsed() == start + 2us
+
+  // The two copies and the erase are still to do.
+  for delay in [7us, 7us, 7us, 3us] { expect flash.write(7, "fill") == delay }
+}
+
 test "a bad request changes nothing and takes no time" {
   var flash = Flash(small, quick_erase, 8), buffer = [u8(0); 5]
   flash.write(0, "rain")
   page = each(-1, 8, Int.max_value())
   expect flash.write(page, "hail") fails :no_such_page(_)
   expect flash.read(page) fails :no_such_page(_)
+  expect flash.read_into(page, edit buffer[..4]) fails :no_such_page(_)
   expect flash.write(0, "") fails :wrong_size(0)
   expect flash.write(0, "sleet") fails :wrong_size(5)
   expect flash.read_into(0, edit buffer) fails :wrong_size(5)

@@ -57,7 +57,7 @@ pub fn Chip.read(edit self, address: Size, edit buffer: [u8]) {
   require address < @geometry.pages(), @is_programmed(address), buffer.size == @geometry.page_size
   claim never panics
   claim buffer == @page_bytes(address)
-  claim identical(self, Chip { ..old self, elapsed: old @elapsed + @timings.read })
+  claim @has_only_aged(old self, @timings.read)
 
   start = address * @geometry.page_size
   buffer.copy_from(@bytes[start..start + buffer.size])
@@ -126,6 +126,11 @@ spec fn page_in(bytes: [u8], size: Int, address: Int) -> [u8] {
 
   start = address * size
   if 0 <= start <= start + size <= bytes.size { bytes[start..start + size] } else { [] }
+}
+
+// Whether the clock has moved on by this much, and nothing else has changed.
+pub spec fn Chip.has_only_aged(self, before: Chip, time: Duration) -> Bool {
+  identical(self, Chip { ..before, elapsed: before.elapsed + time })
 }
 
 // Whether a block has gained one page, at this address and with these contents, and no other page

@@ -69,6 +69,7 @@ pub fn PageLog.read(edit self, page: Size, edit buffer: [u8]) -> Bool {
   }
 
   claim @is_ready() and @has_same_pages(old self)
+  claim @has_only_aged(old self, if result { @chip.timings.read } else { 0s })
 
   address = @map.address_of(page) else return false
   @chip.read(address, edit buffer)
@@ -209,6 +210,11 @@ pub spec fn PageLog.has_same_setup(self, before: PageLog) -> Bool {
   @plan == before.plan
     and @chip.geometry == before.chip.geometry
     and @chip.timings == before.chip.timings
+}
+
+// Whether the chip's clock has moved on by this much, and nothing else has changed.
+pub spec fn PageLog.has_only_aged(self, before: PageLog, time: Duration) -> Bool {
+  @chip.has_only_aged(before.chip, time) and identical(self, PageLog { ..before, chip: @chip })
 }
 
 pub spec fn PageLog.has_same_pages(self, before: PageLog) -> Bool {
