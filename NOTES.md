@@ -14,7 +14,8 @@
 
 ## Other rules
 - The chip does one thing at a time, and an erase can't be suspended. So no delay is shorter than one program and one erase.
+- A write takes at least one program.
 - A copy costs one read and one program.
 - A read does no cleaning. It takes one chip read, or no time if the page was never written.
 - A deadline never changes the plan. It only decides whether the capacity is accepted.
-- The chip's clock is a Duration, so it stops after about 36,000 simulated years.
+- The chip's clock is a Duration, so it stops after about 36,000 simulated years. Reads and writes still work after that, but a write says that it took no time.

@@ -58,6 +58,7 @@ In real time, a random write to that chip at 80% full took 260 to 390 ns, cleani
 ## What's proved
 These hold for every chip, every accepted capacity and every order of calls, if there's memory for the chip.
 - No write takes longer in simulated time than `max_delay`, which is within your deadline if you gave one.
+- A write is one program, at most `copies_per_write` copies and at most one erase. The time that it returns is exactly the sum of those, so it's never less than one program. That sum isn't promised once the clock has stopped, after about 36,000 simulated years.
 - A write of a whole page within the capacity always finishes and succeeds. It never runs out of room, breaks a rule of the chip or allocates. Any other write fails and changes nothing.
 - A read returns what was last written to the page. Cleaning never loses a page, or revives the old value of one that was overwritten midway.
 - A read takes exactly one chip read, or no time if the page was never written. It changes nothing but the clock, so it does no cleaning. A refused read changes nothing at all.

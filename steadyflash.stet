@@ -3,7 +3,7 @@
 
 pub module
 
-import ./layer/chip
+import ./layer/chip { Chip, clock_limit, micros_of_work }
 import ./layer/page_log { PageLog }
 import ./layer/plan
 
@@ -41,6 +41,7 @@ pub fn Flash.new(
     result.log.chip.geometry == geometry and result.log.chip.timings == timings
   }
 
+  claim if succeeds { result.elapsed() == 0s }
   claim if succeeds {
     every page: Int { result.contents(page) is none }
   }
@@ -101,6 +102,17 @@ pub fn Flash.write(edit self, page: Int, contents: [u8]) -> ignorable Duration f
   claim if succeeds {
     result == @elapsed() - (old self).elapsed() and result <= @plan().max_delay
   }
+
+  // It can't look quicker than it was: all of the chip's work is in the time that it returns.
+  claim if succeeds and @elapsed() < clock_limit {
+    result >= @log.chip.timings.program and result.micros() == micros_of_work(@log.chip.timings)
+  }
+
+  // That work is one program, and no more cleaning than the plan says.
+  claim Chip.program.calls.size == Int(succeeds) and Chip.erase.calls.size <= 1
+  claim Chip.read never called
+  claim Chip.copy_page.calls.size
+    <= if Chip.erase called { @plan().copies_with_erase } else { @plan().copies_per_write }
 
   // Whatever cleaning it does, no other page is lost or goes back to an older value.
   claim if succeeds { @contents(page) == contents }

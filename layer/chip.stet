@@ -20,6 +20,9 @@ pub data Timings { read: OperationTime, program: OperationTime, erase: Operation
 
 pub fn Timings.copy_time(self) -> Duration { @read + @program }
 
+// The longest Duration, which is about 36,000 years. The chip still works once its clock is here.
+pub const clock_limit = 1us * (1 << 60)
+
 // A page's address is its block times `pages_per_block`, plus its position in that block.
 pub type Chip {
   pub readonly geometry: Geometry,
@@ -126,6 +129,13 @@ spec fn page_in(bytes: [u8], size: Int, address: Int) -> [u8] {
 
   start = address * size
   if 0 <= start <= start + size <= bytes.size { bytes[start..start + size] } else { [] }
+}
+
+// The time for all the programs, copies and erases that a function has asked for so far.
+pub spec fn micros_of_work(timings: Timings) -> Int {
+  Chip.program.calls.size * timings.program.micros()
+    + Chip.copy_page.calls.size * (timings.read.micros() + timings.program.micros())
+    + Chip.erase.calls.size * timings.erase.micros()
 }
 
 // Whether the clock has moved on by this much, and nothing else has changed.

@@ -43,3 +43,12 @@ test "each operation moves the clock by its own time" {
   chip.erase(0)
   expect chip.elapsed == 2450us
 }
+
+test "the clock stops at its limit, and the chip goes on working" {
+  var chip = small_chip()
+  chip.elapsed = clock_limit - 1us
+  _ = chip.program(0, "rain")
+  expect chip.elapsed == clock_limit
+  expect chip.read_text(0) == "rain"
+  expect chip.elapsed == clock_limit
+}

@@ -7,7 +7,7 @@
 part page_log_lemmas
 
 import ./block_queue { BlockQueue }
-import ./chip { Chip, Geometry, Timings }
+import ./chip { Chip, Geometry, Timings, clock_limit, micros_of_work }
 import ./page_map { PageMap, count_finds_pages, some_block_is_sparse }
 import ./plan { Plan, keeps_up }
 
@@ -82,6 +82,10 @@ pub fn PageLog.write(edit self, page: Size, contents: [u8]) {
   claim never panics
   claim @is_ready() and @has_written(old self, page, contents)
   claim 0 <= @micros_since(old self) <= @plan.max_delay.micros()
+  claim @has_taken(old self, micros_of_work(@chip.timings))
+  claim Chip.program.calls.size == 1 and Chip.erase.calls.size <= 1
+  claim Chip.copy_page.calls.size <= @plan.copies_per_write
+  claim if Chip.erase called { Chip.copy_page.calls.size <= @plan.copies_with_erase }
 
   @store(page, contents)
 
@@ -95,7 +99,7 @@ fn PageLog.store(edit self, page: Size, contents: [u8]) {
   proved require page < @plan.capacity, contents.size == @chip.geometry.page_size, @room() > 0
   claim never panics
   claim @has_written(old self, page, contents)
-  claim 0 <= @micros_since(old self) <= @chip.timings.program.micros()
+  claim @has_taken(old self, @chip.timings.program.micros()) and Chip.program.calls.size == 1
   claim @open == old @open and @victim == old @victim
   claim @room() == (old self).room() - 1 and @map.live[@open] > 0
   claim if @victim != @open {
@@ -135,12 +139,15 @@ fn PageLog.clean_step(edit self) {
   claim @has_same_pages(old self) and @open == old @open and @victim == old @victim
   claim @chip.is_blank(@victim) or @can_finish_in(@room())
   claim 0 <= @micros_since(old self) <= @plan.max_delay.micros() - @chip.timings.program.micros()
+  claim @has_taken(old self, micros_of_work(@chip.timings))
+  claim Chip.copy_page.calls.size <= @plan.copies_per_write and Chip.erase.calls.size <= 1
+  claim if Chip.erase called { Chip.copy_page.calls.size <= @plan.copies_with_erase }
 
   remaining = Int(@map.live[@victim])
   spec copy_micros = @chip.timings.copy_time().micros()
   for copied in 0..min(remaining, @plan.copies_per_write) {
     invariant @map.live[@victim] == remaining - copied and @room() == (old self).room() - copied
-    invariant 0 <= @micros_since(old self) <= copied * copy_micros
+    invariant @has_taken(old self, copied * copy_micros) and Chip.copy_page.calls.size == copied
 
     @copy_next_live_page()
   }
@@ -158,7 +165,7 @@ fn PageLog.copy_next_live_page(edit self) {
   claim never panics
   claim @has_same_pages(old self) and @open == old @open and @victim == old @victim
   claim @map.live[@victim] == old @map.live[@victim] - 1 and @room() == (old self).room() - 1
-  claim 0 <= @micros_since(old self) <= @chip.timings.copy_time().micros()
+  claim @has_taken(old self, @chip.timings.copy_time().micros()) and Chip.copy_page.calls.size == 1
 
   proof count_finds_pages(@map, @victim)
   loop {
@@ -204,6 +211,11 @@ spec fn PageLog.can_finish_in(self, room: Int) -> Bool {
 
 pub spec fn PageLog.micros_since(self, before: PageLog) -> Int {
   @chip.elapsed.micros() - before.chip.elapsed.micros()
+}
+
+// Whether the clock has moved on by exactly this much, or else as far as it can go.
+spec fn PageLog.has_taken(self, before: PageLog, micros: Int) -> Bool {
+  @chip.elapsed.micros() == min(before.chip.elapsed.micros() + micros, clock_limit.micros())
 }
 
 pub spec fn PageLog.has_same_setup(self, before: PageLog) -> Bool {
