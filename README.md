@@ -63,6 +63,8 @@ These hold for every chip, every accepted capacity and every order of calls, if 
 - A read returns what was last written to the page. Cleaning never loses a page, or revives the old value of one that was overwritten midway.
 - A read takes exactly one chip read, or no time if the page was never written. It changes nothing but the clock, so it does no cleaning. A refused read changes nothing at all.
 - The capacity that a refusal names is accepted, as is every smaller one, and no larger one is. With no deadline, that's all but one block.
+- The deadline that a refusal names is the shortest that's accepted, which is one program and one erase. With it, or any longer one, a single page is accepted. With any shorter one, no capacity is.
+- A deadline never changes the plan. It refuses a plan if its delay is longer, and for no other reason.
 - No other choice of copies per write gives a shorter delay by the derivation above, or would have fitted a refused capacity.
 - When a block has to be chosen for cleaning, the queue has one, and the one at the front is empty enough.
 

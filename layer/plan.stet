@@ -71,10 +71,12 @@ pub fn Plan.new(
   deadline: Duration? = none,
 ) -> Plan fails Refusal {
   claim never panics
+  claim terminates
   claim if succeeds {
     result.capacity == capacity and result.suits(geometry, timings)
   }
 
+  claim if succeeds { result.max_delay >= timings.program + timings.erase }
   claim if succeeds and deadline is some(limit) { result.max_delay <= limit }
 
   // No other plan would have worked where this refuses, or been quicker where it doesn't.
