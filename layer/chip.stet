@@ -34,6 +34,7 @@ pub type Chip {
 }
   claim @used.size == @geometry.blocks and @bytes.size == @geometry.pages() * @geometry.page_size
   claim every count in @used { count <= @geometry.pages_per_block }
+  claim every pub method { @has_kept_rules(old self) }
 
 // Returns a chip with every block erased.
 pub fn Chip.new(geometry: Geometry, timings: Timings) -> Chip {
@@ -102,7 +103,9 @@ pub fn Chip.copy_page(edit self, source: Size, block: Size) -> Size {
 // The bytes are left as they are, since no page can be read until it's programmed again.
 pub fn Chip.erase(edit self, block: Size) {
   require block < @geometry.blocks
+  claim never panics
   claim @is_blank(block) and @elapsed == old @elapsed + @timings.erase
+  claim every other in 0..@geometry.blocks { other == block or @used[other] == old @used[other] }
 
   @used[block] = 0
   @elapsed += @timings.erase
@@ -129,6 +132,20 @@ spec fn page_in(bytes: [u8], size: Int, address: Int) -> [u8] {
 
   start = address * size
   if 0 <= start <= start + size <= bytes.size { bytes[start..start + size] } else { [] }
+}
+
+// The rules for any operation, including one that's added later. A block is either erased whole or
+// gains at most its next page, and a page that stays programmed keeps its bytes.
+spec fn Chip.has_kept_rules(self, before: Chip) -> Bool {
+  @geometry == before.geometry
+    and (every block in 0..@geometry.blocks {
+      @used[block] == 0 or 0 <= @used[block] - before.used[block] <= 1
+    })
+    and every address in 0..@geometry.pages() {
+      if before.is_programmed(address) and @is_programmed(address) {
+        @page_bytes(address) == before.page_bytes(address)
+      }
+    }
 }
 
 // The time for all the programs, copies and erases that a function has asked for so far.
