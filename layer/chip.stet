@@ -49,11 +49,23 @@ pub fn Chip.new(geometry: Geometry, timings: Timings) -> Chip {
   }
 }
 
-pub fn Chip.is_blank(self, block: Size) -> Bool { @used[block] == 0 }
+pub fn Chip.is_blank(self, block: Size) -> Bool {
+  require block < @geometry.blocks
+  claim never panics
+
+  @used[block] == 0
+}
 
 pub fn Chip.is_full(self, block: Size) -> Bool { @used[block] == @geometry.pages_per_block }
 
 pub fn Chip.is_programmed(self, address: Size) -> Bool {
+  require address < @geometry.pages()
+  claim never panics
+
+  // An erase leaves the bytes, so this is all that tells a page from one that was lost.
+  claim result
+    == any block, count in @used { 0 <= address - block * @geometry.pages_per_block < count }
+
   address % @geometry.pages_per_block < @used[address / @geometry.pages_per_block]
 }
 

@@ -41,6 +41,10 @@ pub fn PageMap.new(geometry: Geometry, capacity: Size) -> PageMap {
 }
 
 pub fn PageMap.address_of(self, page: Size) -> Size? {
+  require page < @addresses.size
+  claim never panics
+  claim every address, owner in @owners { (owner == page) == (result == address) }
+
   if @addresses[page] == vacant { none } else { Int(@addresses[page]) }
 }
 
