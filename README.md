@@ -67,6 +67,7 @@ These hold for every chip, every accepted capacity and every order of calls, if 
 - A deadline never changes the plan. It refuses a plan if its delay is longer, and for no other reason.
 - No other choice of copies per write gives a shorter delay by the derivation above, or would have fitted a refused capacity.
 - Every operation of the chip either erases a block whole or adds at most its next page, and none changes a page that stays programmed.
+- Making a layer doesn't panic, if the chip has at most 2^48 bytes.
 - When a block has to be chosen for cleaning, the queue has one, and the one at the front is empty enough.
 
 ## What's only tested
