@@ -40,9 +40,9 @@ test "a bad request changes nothing and takes no time" {
   var flash = Flash(small, quick_erase, 8), buffer = [u8(0); 5]
   flash.write(0, "rain")
   page = each(-1, 8, Int.max_value())
-  expect flash.write(page, "hail") fails :no_such_page(_)
-  expect flash.read(page) fails :no_such_page(_)
-  expect flash.read_into(page, edit buffer[..4]) fails :no_such_page(_)
+  expect flash.write(page, "hail") fails :no_such_page(page)
+  expect flash.read(page) fails :no_such_page(page)
+  expect flash.read_into(page, edit buffer[..4]) fails :no_such_page(page)
   expect flash.write(0, "") fails :wrong_size(0)
   expect flash.write(0, "sleet") fails :wrong_size(5)
   expect flash.read_into(0, edit buffer) fails :wrong_size(5)
