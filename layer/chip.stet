@@ -128,7 +128,6 @@ fn Chip.use_next_page(edit self, block: Size) -> Size {
 
   proof scaling_keeps_order(block, @geometry.blocks, @geometry.pages_per_block)
   address = block * @geometry.pages_per_block + @used[block]
-  proof scaling_keeps_order(address, @geometry.pages(), @geometry.page_size)
   @used[block] += 1
   address
 }

@@ -106,11 +106,12 @@ proof fn is_within_largest(geometry: Geometry, timings: Timings, deadline: Durat
   with_erase = copies_within(geometry, timings, deadline, timings.erase.micros())
   if deadline is some(limit) {
     time = limit.micros() - timings.program.micros()
+
+    // Each kind of write fits in the deadline, so it has no more copies than the deadline allows.
     quotient_bound(time, copy_time, plan.copies_per_write)
     quotient_bound(time - timings.erase.micros(), copy_time, plan.copies_with_erase)
   }
 
-  prove 0 <= with_erase <= per_write
   prove keeps_up(pages, plan.max_live, per_write, with_erase)
 }
 
