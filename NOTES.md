@@ -8,14 +8,14 @@
 1. No write takes longer in simulated time than the delay that I was promised.
 2. I read back what I last wrote. Overwriting a page midway through cleaning never revives its old value, and cleaning never loses a page.
 3. Once my capacity is accepted, no write runs out of room, whatever order I write in.
-4. A capacity is refused only if it leaves too little spare room, and then I'm told the largest one that works.
+4. A capacity is refused only if it leaves too little spare room, and then I'm told the largest one that works. If my deadline is too short for any capacity, I'm told the shortest one that can be met.
 5. Choosing a block to clean takes the same time however large my chip is.
 6. The chip's own rules are kept: a block's pages are programmed in order, and only once between erases.
+7. A read does no cleaning. It takes one chip read, or no time if the page was never written.
+8. The time that a write returns is all the work that it did, so it's at least one program. This and a read's time hold until the chip's clock stops (README.md).
+9. A refused read or write changes nothing.
+10. A deadline never changes the plan. It only decides whether the capacity is accepted.
 
 ## Other rules
 - The chip does one thing at a time, and an erase can't be suspended. So no delay is shorter than one program and one erase.
-- A write takes at least one program.
 - A copy costs one read and one program.
-- A read does no cleaning. It takes one chip read, or no time if the page was never written.
-- A deadline never changes the plan. It only decides whether the capacity is accepted.
-- The chip's clock is a Duration, so it stops after about 36,000 simulated years. Reads and writes still work after that, but a write says that it took no time.

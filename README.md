@@ -58,7 +58,7 @@ In real time, a random write to that chip at 80% full took 260 to 390 ns, cleani
 ## What's proved
 These hold for every chip, every accepted capacity and every order of calls, if there's memory for the chip.
 - No write takes longer in simulated time than `max_delay`, which is within your deadline if you gave one.
-- A write is one program, at most `copies_per_write` copies and at most one erase. The time that it returns is exactly the sum of those, so it's never less than one program. That sum isn't promised once the clock has stopped, after about 36,000 simulated years.
+- A write is one program, at most `copies_per_write` copies and at most one erase. The time that it returns is exactly the sum of those, so it's never less than one program.
 - A write of a whole page within the capacity always finishes and succeeds. It never runs out of room, breaks a rule of the chip or allocates. Any other write fails and changes nothing.
 - A read returns what was last written to the page. Cleaning never loses a page, or revives the old value of one that was overwritten midway.
 - A read takes exactly one chip read, or no time if the page was never written. It changes nothing but the clock, so it does no cleaning. A refused read changes nothing at all.
@@ -66,13 +66,17 @@ These hold for every chip, every accepted capacity and every order of calls, if 
 - The deadline that a refusal names is the shortest that's accepted, which is one program and one erase. With it, or any longer one, a single page is accepted. With any shorter one, no capacity is.
 - A deadline never changes the plan. It refuses a plan if its delay is longer, and for no other reason.
 - No other choice of copies per write gives a shorter delay by the derivation above, or would have fitted a refused capacity.
-- Every operation of the chip either erases a block whole or adds at most its next page, and none changes a page that stays programmed.
+- In any operation of the chip, a block is either erased whole or gains at most its next page, and a page that stays programmed keeps its bytes.
 - Making a layer doesn't panic, if the chip has at most 2^48 bytes.
 - When a block has to be chosen for cleaning, the queue has one, and the one at the front is empty enough.
+
+## Where the proofs stop
+- They're about the simulated chip. Power cuts, wear and bad blocks aren't simulated.
+- Only the chip's work counts as simulated time. Nothing is proved about real time.
+- The chip's clock stops after about 36,000 simulated years. From then on the data is still safe and a write does no more work than before, but reads and writes add no time, and a write returns 0.
+- The ranges of a geometry, a timing and a capacity are checked at run time, where your code makes them.
 
 ## What's only tested
 - Choosing that block takes constant time, and so does keeping the queue. test/constant_time.py counts the instructions in every write of a few workloads, and fails if the slowest has even one more with 1,024 blocks than with 16, or with 256 pages in a block than with 4. It needs valgrind, and is skipped without it. Real time does grow once the tables outgrow the cache: the benchmark times a write of tiny pages at about 35 ns with 64 or 4,096 blocks, and 175 ns with 262,144.
 - The delay isn't padded. On tiny chips, trying every write in every reachable state finds one that takes exactly `max_delay`.
-- The wording of the failures, and the demo.
-
-Power cuts, wear and bad blocks aren't simulated, and only the chip's work counts as simulated time.
+- Which failure a bad read or write gets, the wording of the failures, and the demo.
