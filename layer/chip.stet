@@ -50,7 +50,7 @@ pub fn Chip.new(geometry: Geometry, timings: Timings) -> Chip {
 }
 
 pub fn Chip.is_blank(self, block: Size) -> Bool {
-  require block < @geometry.blocks
+  proved require block < @geometry.blocks
   claim never panics
 
   @used[block] == 0

@@ -41,7 +41,7 @@ pub fn PageMap.new(geometry: Geometry, capacity: Size) -> PageMap {
 }
 
 pub fn PageMap.address_of(self, page: Size) -> Size? {
-  require page < @addresses.size
+  proved require page < @addresses.size
   claim never panics
   claim every address, owner in @owners { (owner == page) == (result == address) }
 
