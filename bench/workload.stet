@@ -1,6 +1,5 @@
 // Makes a fixed series of writes, so that test/constant_time.py can count each one's instructions.
 
-import hint
 import random
 import steadyflash { Flash, Geometry, Timings }
 
@@ -9,12 +8,6 @@ const timings = Timings { read: 25us, program: 200us, erase: 2ms }
 type Order = in_order | scattered
 
 data BadArguments {}
-
-// The script finds this function by its name.
-fn counted_write(edit flash: Flash, page: Int) {
-  hint.no_inline()
-  flash.write(page, "x")
-}
 
 fn number(argument: Str) -> Int { argument.to_int() else fail BadArguments {} }
 
@@ -32,6 +25,6 @@ fn main() {
   for turn in 0..number(writes) {
     // Every page is written once first, so that the chip is as full as its capacity allows.
     page = if turn < pages or order is :in_order { turn % pages } else { rng.below(pages) }
-    counted_write(edit flash, page)
+    flash.write(page, "x")
   }
 }

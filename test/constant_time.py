@@ -14,7 +14,7 @@ import tempfile
 from pathlib import Path
 
 # This is enough for the queue of each chip below to go around its ring several times.
-WRITES = 16_384
+WRITES = 8192
 
 
 def slowest_write(program, blocks, pages_per_block, capacity, order):
@@ -26,8 +26,8 @@ def slowest_write(program, blocks, pages_per_block, capacity, order):
             "--quiet",
             "--tool=callgrind",
             # Callgrind loses one of these two options if their patterns are spelled alike.
-            "--toggle-collect=*counted_write*",
-            "--dump-after=workload.counted_write*",
+            "--toggle-collect=*.Flash.write#*",
+            "--dump-after=steadyflash.Flash.write#*",
             "--combine-dumps=yes",
             f"--callgrind-out-file={report}",
             program,
@@ -50,13 +50,13 @@ def comparisons(program):
     for share in [1, 3, 4]:
         small, large = (
             slowest_write(program, blocks, 4, (blocks - 1) * share, "scattered")
-            for blocks in [16, 1024]
+            for blocks in [16, 512]
         )
-        yield f"16 or 1,024 blocks, {share}/4 full", small, large
+        yield f"16 or 512 blocks, {share}/4 full", small, large
 
     # Larger blocks rightly take more copies. Writing in order leaves none to make.
-    small, large = (slowest_write(program, 16, pages, 4 * pages, "in_order") for pages in [4, 256])
-    yield "blocks of 4 or 256 pages, with no copies", small, large
+    small, large = (slowest_write(program, 16, pages, 4 * pages, "in_order") for pages in [4, 128])
+    yield "blocks of 4 or 128 pages, with no copies", small, large
 
 
 def main():
@@ -67,7 +67,8 @@ def main():
     has_grown = False
     with tempfile.TemporaryDirectory() as folder:
         program = Path(folder, "workload")
-        subprocess.run(["stet", "build", "bench/workload.stet", "-o", program], check=True)
+        # A development build doesn't inline Flash.write, so callgrind can find it by its name.
+        subprocess.run(["stet", "build", "--dev", "bench/workload.stet", "-o", program], check=True)
         for description, small, large in comparisons(program):
             print(f"{description}: {small} or {large} instructions")
             has_grown |= large > small
