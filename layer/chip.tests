@@ -5,6 +5,9 @@ fn small_chip() -> Chip {
   )
 }
 
+// Saves a test from making the billions of copies that it takes to run the clock out.
+pub fn set_clock(edit chip: Chip, elapsed: Duration) { chip.elapsed = elapsed }
+
 fn Chip.read_text(edit self, address: Size) -> Text {
   var buffer = [u8(0); 4]
   @read(address, edit buffer)

@@ -8,6 +8,8 @@ fn new_log(geometry: Geometry, timings: Timings, capacity: Int) -> PageLog {
   PageLog(geometry, timings, Plan(geometry, timings, capacity))
 }
 
+pub fn set_clock(edit log: PageLog, elapsed: Duration) { chip.set_clock(edit log.chip, elapsed) }
+
 fn PageLog.contents_of(edit self, page: Size) -> List<u8> {
   var buffer = List.filled(@chip.geometry.page_size, u8(0))
   expect @read(page, edit buffer)
