@@ -3,7 +3,7 @@
 
 pub module
 
-import ./layer/chip { Chip, clock_limit, micros_of_work }
+import ./layer/chip { Chip, micros_of_work }
 import ./layer/page_log { PageLog }
 import ./layer/plan
 
@@ -104,7 +104,7 @@ pub fn Flash.write(edit self, page: Int, contents: [u8]) -> ignorable Duration f
   }
 
   // It can't look quicker than it was: all of the chip's work is in the time that it returns.
-  claim if succeeds and @elapsed() < clock_limit {
+  claim if succeeds {
     result >= @log.chip.timings.program and result.micros() == micros_of_work(@log.chip.timings)
   }
 

@@ -67,8 +67,8 @@ test "a write returns its own time, with the cleaning that it carried" {
 
 test "a write returns its own time as the clock stops, and after that" {
   var flash = Flash(small, quick_erase, 16)
-  page_log.set_clock(edit flash.log, clock_limit - each(0us, 1us, 60us))
+  page_log.set_clock(edit flash.log, chip.clock_limit - each(0us, 1us, 60us))
   for page in 0..16 { expect flash.write(page, "rain") == 3us }
   expect flash.write(0, "hail") == 35us
-  expect flash.elapsed() == clock_limit
+  expect flash.elapsed() == chip.clock_limit
 }
