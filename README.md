@@ -73,7 +73,7 @@ These hold for every chip, every accepted capacity and every order of calls, if 
 ## Where the proofs stop
 - They're about the simulated chip. Power cuts, wear and bad blocks aren't simulated.
 - Only the chip's work counts as simulated time. Nothing is proved about real time.
-- The chip's clock stops after about 36,000 simulated years. From then on the data is still safe and a write does no more work than before, but reads and writes add no time, and a write returns 0.
+- The chip's clock stops after about 36,000 simulated years. From then on reads and writes add nothing to `elapsed()`. All else still holds, and a write still returns its own time.
 - The ranges of a geometry, a timing and a capacity are checked at run time, where your code makes them.
 
 ## What's only tested

@@ -55,7 +55,7 @@ pub fn Flash.plan(self) -> Plan { @log.plan }
 
 pub fn Flash.page_size(self) -> Size { @log.chip.geometry.page_size }
 
-// The simulated time that all reads and writes so far have taken.
+// The simulated time that all reads and writes so far have taken. It stops at about 36,000 years.
 pub fn Flash.elapsed(self) -> Duration { @log.chip.elapsed }
 
 // Returns what was last written to a page, or none if nothing has been.
@@ -100,7 +100,7 @@ pub fn Flash.write(edit self, page: Int, contents: [u8]) -> ignorable Duration f
   claim if fails { identical(self, old self) }
 
   claim if succeeds {
-    result == @elapsed() - (old self).elapsed() and result <= @plan().max_delay
+    @elapsed() == (old self).elapsed() + result and result <= @plan().max_delay
   }
 
   // It can't look quicker than it was: all of the chip's work is in the time that it returns.
@@ -121,9 +121,7 @@ pub fn Flash.write(edit self, page: Int, contents: [u8]) -> ignorable Duration f
   }
 
   @check_request(page, contents.size)
-  start = @log.chip.elapsed
   @log.write(page, contents)
-  @log.chip.elapsed - start
 }
 
 fn Flash.check_request(self, page: Int, size: Size) fails BadRequest {

@@ -76,13 +76,14 @@ pub fn PageLog.read(edit self, page: Size, edit buffer: [u8]) -> Bool {
   true
 }
 
-pub fn PageLog.write(edit self, page: Size, contents: [u8]) {
+// Returns the time that it took. That's added up here, since the chip's clock may have stopped.
+pub fn PageLog.write(edit self, page: Size, contents: [u8]) -> ignorable Duration {
   require page < @plan.capacity, contents.size == @chip.geometry.page_size
   proved require @is_ready()
   claim never panics
   claim @is_ready() and @has_written(old self, page, contents)
-  claim 0 <= @micros_since(old self) <= @plan.max_delay.micros()
-  claim @has_taken(old self, micros_of_work(@chip.timings))
+  claim result <= @plan.max_delay
+  claim result.micros() == micros_of_work(@chip.timings) and @has_taken(old self, result.micros())
   claim Chip.program.calls.size == 1 and Chip.erase.calls.size <= 1
   claim Chip.copy_page.calls.size <= @plan.copies_per_write
   claim if Chip.erase called { Chip.copy_page.calls.size <= @plan.copies_with_erase }
@@ -91,8 +92,9 @@ pub fn PageLog.write(edit self, page: Size, contents: [u8]) {
 
   // This has to follow the store. On a full chip, the page that it replaced is the only stale one.
   if @victim == @open { @choose_victim() }
-  if not @chip.is_blank(@victim) { @clean_step() }
+  cleaning = if @chip.is_blank(@victim) { 0s } else { @clean_step() }
   if @chip.is_full(@open) { @open_next_block() }
+  @chip.timings.program + cleaning
 }
 
 fn PageLog.store(edit self, page: Size, contents: [u8]) {
@@ -133,29 +135,35 @@ fn PageLog.choose_victim(edit self) {
   @cursor = @victim * @chip.geometry.pages_per_block
 }
 
-fn PageLog.clean_step(edit self) {
+// Does one write's share of the cleaning, and returns the time that it took.
+fn PageLog.clean_step(edit self) -> Duration {
   proved require @victim != @open, @can_finish_in(@room() + 1)
   claim never panics
   claim @has_same_pages(old self) and @open == old @open and @victim == old @victim
   claim @chip.is_blank(@victim) or @can_finish_in(@room())
-  claim 0 <= @micros_since(old self) <= @plan.max_delay.micros() - @chip.timings.program.micros()
-  claim @has_taken(old self, micros_of_work(@chip.timings))
+  claim 0s <= result <= @plan.max_delay - @chip.timings.program
+  claim result.micros() == micros_of_work(@chip.timings) and @has_taken(old self, result.micros())
   claim Chip.copy_page.calls.size <= @plan.copies_per_write and Chip.erase.calls.size <= 1
   claim if Chip.erase called { Chip.copy_page.calls.size <= @plan.copies_with_erase }
 
   remaining = Int(@map.live[@victim])
+  copies = min(remaining, @plan.copies_per_write)
   spec copy_micros = @chip.timings.copy_time().micros()
-  for copied in 0..min(remaining, @plan.copies_per_write) {
+  for copied in 0..copies {
     invariant @map.live[@victim] == remaining - copied and @room() == (old self).room() - copied
     invariant @has_taken(old self, copied * copy_micros) and Chip.copy_page.calls.size == copied
 
     @copy_next_live_page()
   }
 
-  proof mul_monotonic(min(remaining, @plan.copies_per_write), @plan.copies_per_write, copy_micros)
+  proof mul_monotonic(copies, @plan.copies_per_write, copy_micros)
   proof scaling_keeps_order(remaining, @plan.copies_with_erase, copy_micros)
   proof count_finds_pages(@map, @victim)
-  if remaining <= @plan.copies_with_erase { @chip.erase(@victim) }
+  copying = @chip.timings.copy_time() * copies
+  if remaining > @plan.copies_with_erase { return copying }
+
+  @chip.erase(@victim)
+  copying + @chip.timings.erase
 }
 
 // The map is asked at the moment of copying, and not when the victim is chosen. That's what keeps a
@@ -182,7 +190,7 @@ fn PageLog.copy_next_live_page(edit self) {
 fn PageLog.open_next_block(edit self) {
   proved require @victim != @open, @chip.is_blank(@victim)
   claim never panics
-  claim @is_ready() and @has_same_pages(old self) and @micros_since(old self) == 0
+  claim @is_ready() and @has_same_pages(old self) and @has_taken(old self, 0)
 
   proof queue_has_room(self)
   if @map.live[@open] <= @plan.max_live { @candidates.push(@open) }
@@ -207,10 +215,6 @@ spec fn PageLog.room(self) -> Int { @chip.geometry.pages_per_block - @chip.used[
 
 spec fn PageLog.can_finish_in(self, room: Int) -> Bool {
   keeps_up(room, @map.live[@victim], @plan.copies_per_write, @plan.copies_with_erase)
-}
-
-pub spec fn PageLog.micros_since(self, before: PageLog) -> Int {
-  @chip.elapsed.micros() - before.chip.elapsed.micros()
 }
 
 // Whether the clock has moved on by exactly this much, or else as far as it can go.

@@ -18,8 +18,9 @@ fn PageLog.contents_of(edit self, page: Size) -> List<u8> {
 
 fn PageLog.timed_write(edit self, page: Size, contents: [u8]) -> Duration {
   start = @chip.elapsed
-  @write(page, contents)
-  @chip.elapsed - start
+  delay = @write(page, contents)
+  expect delay == @chip.elapsed - start
+  delay
 }
 
 test "overwriting a page midway through cleaning doesn't revive its old value" {
