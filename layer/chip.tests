@@ -1,3 +1,6 @@
+import sim
+import tasks
+
 fn small_chip() -> Chip {
   Chip(
     Geometry { blocks: 3, pages_per_block: 2, page_size: 4 },
@@ -54,4 +57,16 @@ test "the clock stops at its limit, and the chip goes on working" {
   expect chip.elapsed == clock_limit
   expect chip.read_text(0) == "rain"
   expect chip.elapsed == clock_limit
+}
+
+// A geometry that's out of range panics as it's made.
+fn is_geometry(blocks: Size, pages_per_block: Size, page_size: Size) -> Bool {
+  sim.allow_panics(1)
+  _ = tasks.isolated(() => Geometry { blocks, pages_per_block, page_size }) catch _ { return false }
+  true
+}
+
+test "a geometry can't have more bytes than a list can hold" {
+  expect is_geometry(1024, 64, 1 << 32)
+  expect not is_geometry(1024, 64, each(1 << 56, (1 << 32) + 1))
 }
