@@ -92,20 +92,6 @@ pub fn refusal_of_flash(
   none
 }
 
-// Making a layer doesn't panic, as long as a list can hold all of the chip's bytes.
-pub fn make_flash(
-  geometry: Geometry,
-  timings: Timings,
-  capacity: Capacity,
-  deadline: Duration?,
-) -> Flash fails Refusal {
-  proved require geometry.pages() * geometry.page_size <= Size.max_items()
-  claim never panics
-  claim terminates
-
-  Flash(geometry, timings, capacity, deadline)
-}
-
 // A page keeps its new value through any writes to other pages, whatever cleaning was under way.
 pub fn overwrite_then_read(
   edit flash: Flash,

@@ -36,6 +36,8 @@ pub fn Flash.new(
   capacity: Capacity,
   deadline: Duration? = none,
 ) -> Flash fails Refusal {
+  claim never panics
+  claim terminates
   claim if succeeds { result.plan() == Plan(geometry, timings, capacity, deadline) }
   claim if succeeds {
     result.log.chip.geometry == geometry and result.log.chip.timings == timings
