@@ -34,7 +34,7 @@ fn main() {
 
 The first two fail with `:too_little_spare(largest)`, which holds the largest capacity that works, or with `:deadline_too_short(shortest)` if none does. Reads and writes fail with `:no_such_page` or `:wrong_size`.
 
-A chip has at least two blocks and fewer than 2^32 pages, and all of it is held in memory. Each timing is from 1us to a minute, and a capacity is at least 1. A value outside those ranges panics where it's made.
+A chip has at least two blocks, fewer than 2^32 pages and at most 2^48 bytes, and all of it is held in memory. Each timing is from 1us to a minute, and a capacity is at least 1. A value outside those ranges panics where it's made.
 
 demo/main.stet is a rain gauge that asks for too much, and settles for what the refusal offers. Run it with `stet run demo/main.stet`.
 
@@ -67,7 +67,7 @@ These hold for every chip, every accepted capacity and every order of calls, if 
 - A deadline never changes the plan. It refuses a plan if its delay is longer, and for no other reason.
 - No other choice of copies per write gives a shorter delay by the derivation above, or would have fitted a refused capacity.
 - In any operation of the chip, a block is either erased whole or gains at most its next page, and a page that stays programmed keeps its bytes.
-- Making a layer doesn't panic, if the chip has at most 2^48 bytes.
+- Making a layer doesn't panic.
 - When a block has to be chosen for cleaning, the queue has one, and the one at the front is empty enough.
 
 ## Where the proofs stop
@@ -75,6 +75,7 @@ These hold for every chip, every accepted capacity and every order of calls, if 
 - Only the chip's work counts as simulated time. Nothing is proved about real time.
 - The chip's clock stops after about 36,000 simulated years. From then on reads and writes add nothing to `elapsed()`. All else still holds, and a write still returns its own time.
 - The ranges of a geometry, a timing and a capacity are checked at run time, where your code makes them.
+- A chip that's too large for the machine's memory isn't refused. The program runs out of memory.
 
 ## What's only tested
 - Choosing that block takes constant time, and so does keeping the queue. test/constant_time.py counts the instructions in every write of a few workloads, and fails if the slowest has even one more with 512 blocks than with 16, or with 128 pages in a block than with 4. It counts a development build. It needs valgrind, and is skipped without it. Real time does grow once the tables outgrow the cache: the benchmark times a write of tiny pages at about 35 ns with 64 or 4,096 blocks, and 175 ns with 262,144.

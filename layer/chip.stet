@@ -9,6 +9,7 @@ pub data Geometry { blocks: Size, pages_per_block: Size, page_size: Size }
     and pages_per_block >= 1
     and page_size >= 1
     and blocks * pages_per_block <= max_pages
+    and blocks * pages_per_block * page_size <= Size.max_items()  // One list holds all the bytes.
 
 pub fn Geometry.pages(self) -> Size { @blocks * @pages_per_block }
 
