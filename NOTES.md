@@ -10,7 +10,7 @@
 3. Once my capacity is accepted, no write runs out of room, whatever order I write in.
 4. A capacity is refused only if it leaves too little spare room, and then I'm told the largest one that works. If my deadline is too short for any capacity, I'm told the shortest one that can be met.
 5. Choosing a block to clean takes the same time however large my chip is.
-6. The chip's own rules are kept: a block's pages are programmed in order, and only once between erases.
+6. The chip's own rules are kept: a block's pages are programmed in order, and only once between erases. No program or erase is free.
 7. A read does no cleaning. It takes one chip read, or no time if the page was never written.
 8. The time that a write returns is all the work that it did, so it's at least one program. That holds even once the chip's clock has stopped (README.md).
 9. A refused read or write changes nothing.

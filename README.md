@@ -67,6 +67,7 @@ These hold for every chip, every accepted capacity and every order of calls, if 
 - A deadline never changes the plan. It refuses a plan if its delay is longer, and for no other reason.
 - No other choice of copies per write gives a shorter delay by the derivation above, or would have fitted a refused capacity.
 - In any operation of the chip, a block is either erased whole or gains at most its next page, and a page that stays programmed keeps its bytes.
+- No operation of the chip programs or erases for free. Each changes at most one block, and takes at least the time for that change.
 - Making a layer doesn't panic.
 - When a block has to be chosen for cleaning, the queue has one, and the one at the front is empty enough.
 

@@ -35,7 +35,7 @@ pub type Chip {
 }
   claim @used.size == @geometry.blocks and @bytes.size == @geometry.pages() * @geometry.page_size
   claim every count in @used { count <= @geometry.pages_per_block }
-  claim every pub method { @has_kept_rules(old self) }
+  claim every pub method { @has_kept_rules(old self) and @has_timed_its_work(old self) }
 
 // Returns a chip with every block erased.
 pub fn Chip.new(geometry: Geometry, timings: Timings) -> Chip {
@@ -158,6 +158,19 @@ spec fn Chip.has_kept_rules(self, before: Chip) -> Bool {
         @page_bytes(address) == before.page_bytes(address)
       }
     }
+}
+
+// No operation is free, or a write could hide work in it. Each changes at most one block, and the
+// clock moves on by at least the time to program a page or to erase, if that's what it did.
+spec fn Chip.has_timed_its_work(self, before: Chip) -> Bool {
+  @timings == before.timings and @elapsed >= before.elapsed and every block in 0..@geometry.blocks {
+    if @used[block] != before.used[block] {
+      time = if @used[block] == 0 { @timings.erase } else { @timings.program }
+      @elapsed >= before.elapsed + time and every other in 0..@geometry.blocks {
+        other == block or @used[other] == before.used[other]
+      }
+    }
+  }
 }
 
 // The time for all the programs, copies and erases that a function has asked for so far.
