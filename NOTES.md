@@ -13,7 +13,7 @@
 6. The chip's own rules are kept: a block's pages are programmed in order, and only once between erases. No program or erase is free.
 7. A read does no cleaning. It takes one chip read, or no time if the page was never written.
 8. The time that a write returns is all the work that it did, so it's at least one program. That holds even once the chip's clock has stopped (README.md).
-9. A refused read or write changes nothing.
+9. A refused read or write changes nothing, and says what was wrong with it.
 10. A deadline never changes the plan. It only decides whether the capacity is accepted.
 
 ## Other rules

@@ -62,6 +62,7 @@ These hold for every chip, every accepted capacity and every order of calls, if 
 - A write of a whole page within the capacity always finishes and succeeds. It never runs out of room, breaks a rule of the chip or allocates. Any other write fails and changes nothing.
 - A read returns what was last written to the page. Cleaning never loses a page, or revives the old value of one that was overwritten midway.
 - A read takes exactly one chip read, or no time if the page was never written. It changes nothing but the clock, so it does no cleaning. A refused read changes nothing at all.
+- A read or write that fails names what's really wrong: your page if that's outside the capacity, or your buffer's size if that isn't a page's.
 - The capacity that a refusal names is accepted, as is every smaller one, and no larger one is. With no deadline, that's all but one block.
 - The deadline that a refusal names is the shortest that's accepted, which is one program and one erase. With it, or any longer one, a single page is accepted. With any shorter one, no capacity is.
 - A deadline never changes the plan. It refuses a plan if its delay is longer, and for no other reason.
@@ -81,4 +82,4 @@ These hold for every chip, every accepted capacity and every order of calls, if 
 ## What's only tested
 - Choosing that block takes constant time, and so does keeping the queue. test/constant_time.py counts the instructions in every write of a few workloads, and fails if the slowest has even one more with 512 blocks than with 16, or with 128 pages in a block than with 4. It counts a development build. It needs valgrind, and is skipped without it. Real time does grow once the tables outgrow the cache: the benchmark times a write of tiny pages at about 35 ns with 64 or 4,096 blocks, and 175 ns with 262,144.
 - The delay isn't padded. On tiny chips, trying every write in every reachable state finds one that takes exactly `max_delay`.
-- Which failure a bad read or write gets, the wording of the failures, and the demo.
+- The wording of the failures, and the demo.

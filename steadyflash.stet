@@ -65,7 +65,7 @@ pub fn Flash.read(edit self, page: Int) -> List<u8>? fails BadRequest {
   claim never panics
   claim terminates
   claim succeeds == (0 <= page < @plan().capacity)
-  claim if fails { identical(self, old self) }
+  claim if fails reason { reason == :no_such_page(page) and identical(self, old self) }
   claim if succeeds { result == @contents(page) and @has_only_read(old self, page) }
   claim every other: Int { @contents(other) == (old self).contents(other) }
 
@@ -80,7 +80,10 @@ pub fn Flash.read_into(edit self, page: Int, edit buffer: [u8]) -> Bool fails Ba
   claim never allocates
   claim terminates
   claim succeeds == (0 <= page < @plan().capacity and buffer.size == @page_size())
-  claim if fails { identical(self, old self) }
+  claim if fails reason {
+    @is_true_reason(reason, page, buffer.size) and identical(self, old self)
+  }
+
   claim if succeeds {
     result == (@contents(page) is not none) and @has_only_read(old self, page)
   }
@@ -99,7 +102,9 @@ pub fn Flash.write(edit self, page: Int, contents: [u8]) -> ignorable Duration f
   claim never allocates
   claim terminates
   claim succeeds == (0 <= page < @plan().capacity and contents.size == @page_size())
-  claim if fails { identical(self, old self) }
+  claim if fails reason {
+    @is_true_reason(reason, page, contents.size) and identical(self, old self)
+  }
 
   claim if succeeds {
     @elapsed() == (old self).elapsed() + result and result <= @plan().max_delay
@@ -133,6 +138,14 @@ fn Flash.check_request(self, page: Int, size: Size) fails BadRequest {
 
 // What `read` would return, for use in claims.
 pub spec fn Flash.contents(self, page: Int) -> [u8]? { @log.contents(page) }
+
+// Whether a failure names something that's really wrong with the request.
+pub spec fn Flash.is_true_reason(self, reason: BadRequest, page: Int, size: Int) -> Bool {
+  match reason {
+    :no_such_page(named) => named == page and not 0 <= page < @plan().capacity
+    :wrong_size(named) => named == size and size != @page_size()
+  }
+}
 
 // Whether one chip read has gone by, or no time if the page was never written, and nothing but the
 // clock has changed. That leaves no room for any cleaning.
