@@ -92,6 +92,10 @@ pub fn refusal_of_flash(
   none
 }
 
+spec fn fits(flash: Flash, page: Int, contents: [u8]) -> Bool {
+  0 <= page < flash.plan().capacity and contents.size == flash.page_size()
+}
+
 // A page keeps its new value through any writes to other pages, whatever cleaning was under way.
 pub fn overwrite_then_read(
   edit flash: Flash,
@@ -99,11 +103,16 @@ pub fn overwrite_then_read(
   contents: [u8],
   later: [(Int, List<u8>)],
 ) -> List<u8>? {
-  claim if succeeds { result == contents }
+  claim if succeeds { result == contents and flash.contents(page) == contents }
+  claim if fits(old flash, page, contents)
+      and every next in later { fits(old flash, next.0, next.1) } {
+    succeeds
+  }
 
   flash.write(page, contents)
   for (other, other_contents) in later {
     invariant flash.contents(page) == contents
+    invariant flash.plan() == (old flash).plan() and flash.page_size() == (old flash).page_size()
 
     if other != page { flash.write(other, other_contents) }
   }

@@ -38,12 +38,16 @@ pub fn Flash.new(
 ) -> Flash fails Refusal {
   claim never panics
   claim terminates
+  claim succeeds == (Plan(geometry, timings, capacity, deadline) succeeds)
   claim if succeeds { result.plan() == Plan(geometry, timings, capacity, deadline) }
   claim if succeeds {
     result.log.chip.geometry == geometry and result.log.chip.timings == timings
   }
 
-  claim if succeeds { result.elapsed() == 0s }
+  claim if succeeds {
+    result.page_size() == geometry.page_size and result.elapsed() == 0s
+  }
+
   claim if succeeds {
     every page: Int { result.contents(page) is none }
   }
