@@ -1,8 +1,10 @@
 # Notes
 
 ## Open questions about the spec
-- **Should pages be found again after a power cut?** The spec doesn't mention one, so the page map lives in memory, and a layer always starts on a blank chip. Wear and bad blocks aren't simulated either.
-- **How much spare room is "too little"?** Taken as: too little for cleaning to keep up at all, which is less than one block. Such a full chip has a long delay, so a caller may also name a deadline, and then it's too little for cleaning to keep up within that deadline.
+- **Should pages be found again after a power cut?** The spec doesn't mention one, so the page map lives in memory, and a layer always starts on a blank chip. The alternative is to store a page's number and age beside it, and scan the chip at the start.
+- **How much spare room is "too little"?** Taken as: too little for cleaning to keep up at all, which is less than one block. On such a full chip one write may clean a whole block, so a caller may also name a deadline, and then it's too little for cleaning to keep up within that deadline. The alternative is a default deadline of one program and one erase, which would limit README.md's chip to 89% full.
+- **Should wear be spread?** The spec doesn't mention wear or bad blocks, so neither is simulated, and a block whose pages all stay live is never cleaned. At the demo chip's largest capacity with no deadline, 100,000 writes to one page erase two blocks 50,000 times each, and no others. Spreading them would take extra copies, and so more spare room or a longer delay.
+- **Should finding the pages to copy take constant time too?** The spec asks that only of choosing a block, so a write may look through one block's entries in memory. That takes no simulated time. The alternative is a linked list of each block's live pages, at 8 more bytes a page.
 
 ## Rules that must always hold
 1. No write takes longer in simulated time than the delay that I was promised.

@@ -74,12 +74,12 @@ These hold for every chip, every accepted capacity and every order of calls, if 
 
 ## Where the proofs stop
 - They're about the simulated chip. Power cuts, wear and bad blocks aren't simulated.
-- Only the chip's work counts as simulated time. Nothing is proved about real time.
+- Only the chip's work counts as simulated time. Nothing is proved about real time. A write that copies may look through a whole block's entries in memory to find a live page, so its real time can grow with the pages in a block.
 - The chip's clock stops after about 36,000 simulated years. From then on reads and writes add nothing to `elapsed()`. All else still holds, and a write still returns its own time.
 - The ranges of a geometry, a timing and a capacity are checked at run time, where your code makes them.
 - A chip that's too large for the machine's memory isn't refused. The program runs out of memory.
 
 ## What's only tested
-- Choosing that block takes constant time, and so does keeping the queue. test/constant_time.py counts the instructions in every write of a few workloads, and fails if the slowest has even one more with 512 blocks than with 16, or with 128 pages in a block than with 4. It counts a development build. It needs valgrind, and is skipped without it. Real time does grow once the tables outgrow the cache: the benchmark times a write of tiny pages at about 35 ns with 64 or 4,096 blocks, and 175 ns with 262,144.
+- Choosing that block takes constant time, and so does keeping the queue. test/constant_time.py counts the instructions in every write of a few workloads, and fails if the slowest has even one more with 512 blocks than with 16, or with 128 pages in a block than with 4 when there's nothing to copy. It counts a development build. It needs valgrind, and is skipped without it. Real time does grow once the tables outgrow the cache: the benchmark times a write of tiny pages at about 35 ns with 64 or 4,096 blocks, and 175 ns with 262,144.
 - The delay isn't padded. On tiny chips, trying every write in every reachable state finds one that takes exactly `max_delay`.
 - The wording of the failures, and the demo.

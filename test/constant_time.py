@@ -54,7 +54,7 @@ def comparisons(program):
         )
         yield f"16 or 512 blocks, {share}/4 full", small, large
 
-    # Larger blocks rightly take more copies. Writing in order leaves none to make.
+    # Larger blocks take more copies, and a longer look for each. Writing in order leaves none.
     small, large = (slowest_write(program, 16, pages, 4 * pages, "in_order") for pages in [4, 128])
     yield "blocks of 4 or 128 pages, with no copies", small, large
 
