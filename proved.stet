@@ -112,7 +112,6 @@ pub fn overwrite_then_read(
   flash.write(page, contents)
   for (other, other_contents) in later {
     invariant flash.contents(page) == contents
-    invariant flash.plan() == (old flash).plan() and flash.page_size() == (old flash).page_size()
 
     if other != page { flash.write(other, other_contents) }
   }

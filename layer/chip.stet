@@ -127,7 +127,6 @@ pub fn Chip.erase(edit self, block: Size) {
 fn Chip.use_next_page(edit self, block: Size) -> Size {
   require block < @geometry.blocks, not @is_full(block)
 
-  proof scaling_keeps_order(block, @geometry.blocks, @geometry.pages_per_block)
   address = block * @geometry.pages_per_block + @used[block]
   @used[block] += 1
   address

@@ -59,7 +59,6 @@ fn largest_capacity(geometry: Geometry, timings: Timings, deadline: Duration?) -
   // This is the largest `v` with `v <= (pages - v - 1) * copies_per_write + copies_with_erase`.
   max_live = ((pages - 1) * copies_per_write + copies_with_erase) / (copies_per_write + 1)
   proof live_limit(pages, copies_per_write, copies_with_erase, 0)
-  proof mul_monotonic(max_live + 1, pages, geometry.blocks - 1)
   (geometry.blocks - 1) * (max_live + 1)
 }
 

@@ -21,6 +21,7 @@ spec fn most_live(geometry: Geometry, timings: Timings, deadline: Duration?) -> 
   ((geometry.pages_per_block - 1) * per_write + with_erase) / (per_write + 1)
 }
 
+// Says why `largest_capacity` divides as it does: cleaning keeps up just as far as that quotient.
 proof fn live_limit(room: Int, per_write: Int, with_erase: Int, live: Int) {
   require room >= 1, 0 <= with_erase <= per_write, live >= 0
 
