@@ -1,23 +1,30 @@
 # Notes
 
 ## Open questions about the spec
-- **Should pages be found again after a power cut?** The spec doesn't mention one, so the page map lives in memory, and a layer always starts on a blank chip. The alternative is to store a page's number and age beside it, and scan the chip at the start.
-- **How much spare room is "too little"?** Taken as: too little for cleaning to keep up at all, which is less than one block. On such a full chip one write may clean a whole block, so a caller may also name a deadline, and then it's too little for cleaning to keep up within that deadline. The alternative is a default deadline of one program and one erase, which would limit README.md's chip to 89% full.
-- **Should wear be spread?** The spec doesn't mention wear or bad blocks, so neither is simulated, and a block whose pages all stay live is never cleaned. At the demo chip's largest capacity with no deadline, 100,000 writes to one page erase two blocks 50,000 times each, and no others. Spreading them would take extra copies, and so more spare room or a longer delay.
-- **Should finding the pages to copy take constant time too?** The spec asks that only of choosing a block, so a write may look through one block's entries in memory. That takes no simulated time. The alternative is a linked list of each block's live pages, at 8 more bytes a page.
+- **Does a reopening's cut still come if the reopening finishes first?** Taken as yes, as it does after a write that finishes first: the new layer has it waiting. The alternative is to drop it. A refused reopening does drop it.
 
 ## Rules that must always hold
 1. No write takes longer in simulated time than the delay that I was promised.
 2. I read back what I last wrote. Overwriting a page midway through cleaning never revives its old value, and cleaning never loses a page.
 3. Once my capacity is accepted, no write runs out of room, whatever order I write in.
-4. A capacity is refused only if it leaves too little spare room, and then I'm told the largest one that works. If my deadline is too short for any capacity, I'm told the shortest one that can be met.
-5. Choosing a block to clean takes the same time however large my chip is.
-6. The chip's own rules are kept: a block's pages are programmed in order, and only once between erases. No program or erase is free.
+4. A capacity is refused for spare room only if it leaves too little, and then I'm told the largest one that works. If my deadline is too short for any capacity, I'm told the shortest one that can be met.
+5. Choosing a block for a write to clean takes the same time however large my chip is.
+6. The chip's own rules are kept: a block's pages are programmed in order, and only once between erases. Nothing in a spoiled block is read or programmed until it's erased in full. No program or erase is free.
 7. A read does no cleaning. It takes one chip read, or no time if the page was never written.
 8. The time that a write returns is all the work that it did, so it's at least one program. That holds even once the chip's clock has stopped (README.md).
-9. A refused read or write changes nothing, and says what was wrong with it.
+9. A refused read or write changes nothing, and says what was wrong with it. A bad page or size is named before a lack of power.
 10. A deadline never changes the plan. It only decides whether the capacity is accepted.
+11. After any cuts and reopenings, each page reads as its last successful write, or as a later one that was cut short. No page is lost or made up, and no older value comes back. Once a reopening has succeeded, later cuts don't change which.
+12. A reopened layer has the plan that a new one would have, and keeps all of these rules from its first write, even at the largest capacity.
+13. No reopening takes longer in simulated time than its stated bound, which is one read for each page of the chip, plus the guaranteed delay.
+14. No chip operation begins at or after a cut. A call that finishes all its work succeeds. One that's cut short fails, as does every later read or write on that layer.
+15. Only the chip survives a cut, with its clock. Reopening learns about it only by reading, at one chip read for each look at a page.
+16. A reopening is first refused as a new layer would be, and then if the chip was written under another capacity. A refusal programs and erases nothing. After a refusal or a cut, I can try again with the same chip.
 
 ## Other rules
+- "Too little spare room" means too little for cleaning to keep up at all, which is less than one block, or to keep up within the caller's deadline. There's no default deadline.
+- Wear isn't spread, so a block whose pages all stay live is never cleaned.
 - The chip does one thing at a time, and an erase can't be suspended. So no delay is shorter than one program and one erase.
 - A copy costs one read and one program.
+- A cut after a negative time is a cut now. Asking for a cut once the power is off doesn't bring it back.
+- A cut comes after the time that was asked for even if the chip's clock has stopped.
