@@ -22,6 +22,8 @@ pub type Plan {
   pub readonly copies_with_erase: Size,
   // No write takes longer than this.
   pub readonly max_delay: Duration,
+  // No reopening takes longer than this.
+  pub readonly max_reopening: Duration,
 }
 
 pub type Refusal =
@@ -77,6 +79,10 @@ pub fn Plan.new(
 
   claim if succeeds { result.max_delay >= timings.program + timings.erase }
   claim if succeeds and deadline is some(limit) { result.max_delay <= limit }
+  claim if succeeds {
+    result.max_reopening.micros()
+      == geometry.pages() * timings.read.micros() + result.max_delay.micros()
+  }
 
   // No other plan would have worked where this refuses, or been quicker where it doesn't.
   claim every other: Plan {
@@ -134,7 +140,10 @@ pub fn Plan.new(
     copies_within(geometry, timings, deadline, 0),
     copies_within(geometry, timings, deadline, timings.erase.micros()),
   )
-  Plan { capacity, max_live, copies_per_write, copies_with_erase, max_delay }
+
+  // A reopening looks at every page, and then finishes the write that the cut may have stopped.
+  max_reopening = timings.read * geometry.pages() + max_delay
+  Plan { capacity, max_live, copies_per_write, copies_with_erase, max_delay, max_reopening }
 }
 
 // Whether a plan's numbers are enough for its capacity on a chip, and its delay is what they cost.

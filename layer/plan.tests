@@ -17,6 +17,15 @@ test pace_on_gigabit {
   65_472 => (63, 63, 63, 16_375us)
 }
 
+test "the reopening bound is a read of each page and one write's delay" {
+  small = Geometry { blocks: 3, pages_per_block: 4, page_size: 1 }
+  expect Plan(small, typical, 6).max_reopening == 2500us
+  expect Plan(small, typical, 8).max_reopening == 3175us
+
+  // The deadline is only for writes.
+  expect Plan(gigabit, typical, 58_000, deadline: 2500us).max_reopening == 1_640_600us
+}
+
 test "a capacity that leaves less than a block spare is refused" {
   capacity = each(65_473, 65_536, Int.max_value())
   expect Plan(gigabit, typical, capacity) fails :too_little_spare(65_472)
@@ -40,6 +49,7 @@ test "the delay is exact on the largest and slowest chip" {
   geometry = Geometry { blocks: 2, pages_per_block: 0x7fff_ffff, page_size: 1 }
   plan = Plan(geometry, Timings { read: 1m, program: 1m, erase: 1m }, 0x7fff_ffff)
   expect plan.max_delay.seconds() == 60 + 0x7fff_fffe * 120 + 60
+  expect (plan.max_reopening - plan.max_delay).seconds() == 0xffff_fffe * 60
 }
 
 // Deals the pages to the blocks in turn, and then deals the emptiest block's copies one at a time,
