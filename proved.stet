@@ -104,7 +104,8 @@ pub fn overwrite_then_read(
   later: [(Int, List<u8>)],
 ) -> List<u8>? {
   claim if succeeds { result == contents and flash.contents(page) == contents }
-  claim if fits(old flash, page, contents)
+  claim if (old flash).power_left() is none
+      and fits(old flash, page, contents)
       and every next in later { fits(old flash, next.0, next.1) } {
     succeeds
   }

@@ -10,6 +10,7 @@ import ./layer/plan
 pub type Geometry = chip.Geometry
 pub type Timings = chip.Timings
 pub type OperationTime = chip.OperationTime
+pub type PowerLost = chip.PowerLost
 pub type Capacity = plan.Capacity
 pub type Plan = plan.Plan
 pub type Refusal = plan.Refusal
@@ -26,7 +27,7 @@ BadRequest is Shown {
 }
 
 pub type Flash { log: PageLog }
-  claim @log.is_ready()
+  claim if @has_power() { @log.is_ready() }
   claim every pub method { @log.has_same_setup(old @log) }
 
 // Makes a layer on a new, blank chip. Its pages are numbered from 0 to `capacity - 1`.
@@ -45,7 +46,9 @@ pub fn Flash.new(
   }
 
   claim if succeeds {
-    result.page_size() == geometry.page_size and result.elapsed() == 0s
+    result.page_size() == geometry.page_size
+      and result.elapsed() == 0s
+      and result.power_left() is none
   }
 
   claim if succeeds {
@@ -64,12 +67,25 @@ pub fn Flash.page_size(self) -> Size { @log.chip.geometry.page_size }
 // The simulated time that all reads and writes so far have taken. It stops at about 36,000 years.
 pub fn Flash.elapsed(self) -> Duration { @log.chip.elapsed }
 
+// Cuts the power now, or after this much more time on the chip's clock. It replaces any cut that's
+// still waiting.
+pub fn Flash.cut_power(edit self, after: Duration = 0s) {
+  claim never panics
+  claim @power_left() == if (old self).has_power() { max(after, 0s) } else { 0s }
+  claim @elapsed() == (old self).elapsed()
+  claim every page: Int { @contents(page) == (old self).contents(page) }
+
+  @log.cut_power(after)
+}
+
 // Returns what was last written to a page, or none if nothing has been.
-pub fn Flash.read(edit self, page: Int) -> List<u8>? fails BadRequest {
+pub fn Flash.read(edit self, page: Int) -> List<u8>? fails BadRequest | PowerLost {
   claim never panics
   claim terminates
-  claim succeeds == (0 <= page < @plan().capacity)
-  claim if fails reason { reason == :no_such_page(page) and identical(self, old self) }
+  claim succeeds == (0 <= page < @plan().capacity and (old self).has_power())
+  claim (fails BadRequest(_)) == (not 0 <= page < @plan().capacity)
+  claim if fails BadRequest(reason) { reason == :no_such_page(page) }
+  claim if fails { identical(self, old self) }
   claim if succeeds { result == @contents(page) and @has_only_read(old self, page) }
   claim every other: Int { @contents(other) == (old self).contents(other) }
 
@@ -79,15 +95,15 @@ pub fn Flash.read(edit self, page: Int) -> List<u8>? fails BadRequest {
 
 // Like `read`, without allocating. If nothing has been written to the page, it returns false and
 // leaves the buffer alone.
-pub fn Flash.read_into(edit self, page: Int, edit buffer: [u8]) -> Bool fails BadRequest {
+pub fn Flash.read_into(edit self, page: Int, edit buffer: [u8]) -> Bool
+    fails BadRequest | PowerLost {
   claim never panics
   claim never allocates
   claim terminates
-  claim succeeds == (0 <= page < @plan().capacity and buffer.size == @page_size())
-  claim if fails reason {
-    @is_true_reason(reason, page, buffer.size) and identical(self, old self)
-  }
-
+  claim succeeds == (@is_good_request(page, buffer.size) and (old self).has_power())
+  claim (fails BadRequest(_)) == (not @is_good_request(page, buffer.size))
+  claim if fails BadRequest(reason) { @is_true_reason(reason, page, buffer.size) }
+  claim if fails { identical(self, old self) }
   claim if succeeds {
     result == (@contents(page) is not none) and @has_only_read(old self, page)
   }
@@ -100,16 +116,22 @@ pub fn Flash.read_into(edit self, page: Int, edit buffer: [u8]) -> Bool fails Ba
 }
 
 // Writes a whole page. Returns the simulated time that it took, at most `plan().max_delay`.
-pub fn Flash.write(edit self, page: Int, contents: [u8]) -> ignorable Duration fails BadRequest {
-  // A good request always works, so the chip never runs out of room or has a rule broken.
+pub fn Flash.write(edit self, page: Int, contents: [u8]) -> ignorable Duration
+    fails BadRequest | PowerLost {
+  spec is_begun = (old self).is_good_request(page, contents.size) and (old self).has_power()
+
+  // Only a cut can stop a good request, so the chip never runs out of room or has a rule broken.
   claim never panics
   claim never allocates
   claim terminates
-  claim succeeds == (0 <= page < @plan().capacity and contents.size == @page_size())
-  claim if fails reason {
-    @is_true_reason(reason, page, contents.size) and identical(self, old self)
+  claim (fails BadRequest(_)) == (not @is_good_request(page, contents.size))
+  claim if fails BadRequest(reason) { @is_true_reason(reason, page, contents.size) }
+  claim if not is_begun { fails and identical(self, old self) }
+  claim if is_begun and fails {
+    @log.chip.was_cut_within(old @log.chip, @plan().max_delay.micros())
   }
 
+  claim if succeeds { @log.chip.has_taken(old @log.chip, result.micros()) }
   claim if succeeds {
     @elapsed() == (old self).elapsed() + result and result <= @plan().max_delay
   }
@@ -120,13 +142,13 @@ pub fn Flash.write(edit self, page: Int, contents: [u8]) -> ignorable Duration f
   }
 
   // That work is one program, and no more cleaning than the plan says.
-  claim Chip.program.calls.size == Int(succeeds) and Chip.erase.calls.size <= 1
+  claim Chip.program.calls.size == Int(is_begun) and Chip.erase.calls.size <= 1
   claim Chip.read never called
   claim Chip.copy_page.calls.size
     <= if Chip.erase called { @plan().copies_with_erase } else { @plan().copies_per_write }
 
   // Whatever cleaning it does, no other page is lost or goes back to an older value.
-  claim if succeeds { @contents(page) == contents }
+  claim if is_begun { @contents(page) == contents }
   claim every other: Int {
     other == page or @contents(other) == (old self).contents(other)
   }
@@ -135,13 +157,23 @@ pub fn Flash.write(edit self, page: Int, contents: [u8]) -> ignorable Duration f
   @log.write(page, contents)
 }
 
-fn Flash.check_request(self, page: Int, size: Size) fails BadRequest {
+fn Flash.check_request(self, page: Int, size: Size) fails BadRequest | PowerLost {
   if not 0 <= page < @log.plan.capacity { fail :no_such_page(page) }
   if size != @page_size() { fail :wrong_size(size) }
+  if not @log.chip.has_power() { fail PowerLost {} }
 }
 
 // What `read` would return, for use in claims.
 pub spec fn Flash.contents(self, page: Int) -> [u8]? { @log.contents(page) }
+
+// The time until a cut, if one is waiting, and 0s once it has come.
+pub spec fn Flash.power_left(self) -> Duration? { @log.chip.power_left }
+
+pub spec fn Flash.has_power(self) -> Bool { @log.chip.has_power() }
+
+pub spec fn Flash.is_good_request(self, page: Int, size: Int) -> Bool {
+  0 <= page < @plan().capacity and size == @page_size()
+}
 
 // Whether a failure names something that's really wrong with the request.
 pub spec fn Flash.is_true_reason(self, reason: BadRequest, page: Int, size: Int) -> Bool {

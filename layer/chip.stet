@@ -24,28 +24,45 @@ pub fn Timings.copy_time(self) -> Duration { @read + @program }
 // The longest Duration, which is about 36,000 years. The chip still works once its clock is here.
 pub const clock_limit = 1us * (1 << 60)
 
+pub data PowerLost {}
+
+PowerLost is Shown {
+  fn text(self) -> Text { "power was lost" }
+}
+
 // A page's address is its block times `pages_per_block`, plus its position in that block.
 pub type Chip {
   pub readonly geometry: Geometry,
   pub readonly timings: Timings,
   pub readonly elapsed: Duration = 0s,
+  // The time until a cut, if one is waiting, and 0s once it has come. It's counted down, and isn't
+  // a time on the clock, since that may have stopped.
+  pub readonly power_left: Duration? = none,
   // How many pages of each block have been programmed since it was erased.
   pub readonly used: List<u32>,
+  // Whether each block's last erase was cut short. Such a block has no pages, and takes none.
+  spoiled: List<Bool>,
   bytes: List<u8>,
 }
   claim @used.size == @geometry.blocks and @bytes.size == @geometry.pages() * @geometry.page_size
   claim every count in @used { count <= @geometry.pages_per_block }
+  claim @spoiled.size == @geometry.blocks
+  claim every block in 0..@geometry.blocks {
+    if @spoiled[block] { @used[block] == 0 }
+  }
+  claim if @power_left is some(left) { left >= 0s }
   claim every pub method { @has_kept_rules(old self) and @has_timed_its_work(old self) }
 
 // Returns a chip with every block erased.
 pub fn Chip.new(geometry: Geometry, timings: Timings) -> Chip {
   claim result.geometry == geometry and result.timings == timings and result.elapsed == 0s
-  claim every count in result.used { count == 0 }
+  claim result.power_left is none and every block in 0..geometry.blocks { result.is_blank(block) }
 
   Chip {
     geometry,
     timings,
     used: List.filled(geometry.blocks, u32(0)),
+    spoiled: List.filled(geometry.blocks, false),
     bytes: List.filled(geometry.pages() * geometry.page_size, u8(0)),
   }
 }
@@ -54,10 +71,15 @@ pub fn Chip.is_blank(self, block: Size) -> Bool {
   proved require block < @geometry.blocks
   claim never panics
 
-  @used[block] == 0
+  @room(block) == @geometry.pages_per_block
 }
 
-pub fn Chip.is_full(self, block: Size) -> Bool { @used[block] == @geometry.pages_per_block }
+pub fn Chip.is_full(self, block: Size) -> Bool { @room(block) == 0 }
+
+// How many more pages a block can take before it has to be erased.
+pub fn Chip.room(self, block: Size) -> Int {
+  if @spoiled[block] { 0 } else { @geometry.pages_per_block - @used[block] }
+}
 
 pub fn Chip.is_programmed(self, address: Size) -> Bool {
   require address < @geometry.pages()
@@ -70,58 +92,99 @@ pub fn Chip.is_programmed(self, address: Size) -> Bool {
   address % @geometry.pages_per_block < @used[address / @geometry.pages_per_block]
 }
 
-pub fn Chip.read(edit self, address: Size, edit buffer: [u8]) {
+pub fn Chip.has_power(self) -> Bool { @power_left != 0s }
+
+// Replaces any cut that's still waiting. One that has come can't be taken back.
+pub fn Chip.cut_power(edit self, after: Duration) {
+  if @has_power() { @power_left = max(after, 0s) }
+}
+
+pub fn Chip.read(edit self, address: Size, edit buffer: [u8]) fails PowerLost {
   require address < @geometry.pages(), @is_programmed(address), buffer.size == @geometry.page_size
   claim never panics
-  claim buffer == @page_bytes(address)
-  claim @has_only_aged(old self, @timings.read)
+  claim succeeds == (old self).has_power()
+  claim if fails { identical(self, old self) and buffer == old buffer }
+  claim if succeeds {
+    buffer == @page_bytes(address) and @has_only_aged(old self, @timings.read)
+  }
 
+  @spend(@timings.read)
   start = address * @geometry.page_size
   buffer.copy_from(@bytes[start..start + buffer.size])
-  @elapsed += @timings.read
 }
 
 // Programs the next page of a block, and returns its address. There's no way to name another page,
 // so none can be programmed twice or out of order.
-pub fn Chip.program(edit self, block: Size, contents: [u8]) -> Size {
+pub fn Chip.program(edit self, block: Size, contents: [u8]) -> Size fails PowerLost {
   require block < @geometry.blocks, not @is_full(block), contents.size == @geometry.page_size
   claim never panics
-  claim @has_appended(old self, block, result, contents)
-  claim @elapsed == old @elapsed + @timings.program
+  claim succeeds == (old self).has_power()
+  claim if fails { identical(self, old self) }
+  claim if succeeds { @has_appended(old self, block, result, contents) }
+  claim if succeeds { @has_taken(old self, @timings.program.micros()) }
 
+  @spend(@timings.program)
   address = @use_next_page(block)
   start = address * @geometry.page_size
   @bytes[start..start + contents.size].copy_from(contents)
   proof other_pages_are_kept(old @bytes, @bytes, @geometry, address)
-  @elapsed += @timings.program
   address
 }
 
 // Reads a page, programs it as the next page of a block, and returns its new address.
-pub fn Chip.copy_page(edit self, source: Size, block: Size) -> Size {
+pub fn Chip.copy_page(edit self, source: Size, block: Size) -> Size fails PowerLost {
   require source < @geometry.pages(), @is_programmed(source)
   require block < @geometry.blocks, not @is_full(block)
   claim never panics
-  claim @has_appended(old self, block, result, (old self).page_bytes(source))
-  claim @elapsed == old @elapsed + @timings.read + @timings.program
+  claim succeeds == (old self).has_power()
+  claim if fails { identical(self, old self) }
+  claim if succeeds {
+    @has_appended(old self, block, result, (old self).page_bytes(source))
+  }
 
+  claim if succeeds {
+    @has_taken(old self, @timings.read.micros() + @timings.program.micros())
+  }
+
+  @spend(@timings.copy_time())
   address = @use_next_page(block)
   size = @geometry.page_size
   @bytes.copy_items(source * size, address * size, size)
   proof other_pages_are_kept(old @bytes, @bytes, @geometry, address)
-  @elapsed += @timings.copy_time()
   address
 }
 
-// The bytes are left as they are, since no page can be read until it's programmed again.
-pub fn Chip.erase(edit self, block: Size) {
+// An erase that would end after a cut stops there, and spoils its block. Either way the bytes are
+// left as they are, since no page can be read until it's programmed again.
+pub fn Chip.erase(edit self, block: Size) fails PowerLost {
   require block < @geometry.blocks
   claim never panics
-  claim @is_blank(block) and @elapsed == old @elapsed + @timings.erase
-  claim every other in 0..@geometry.blocks { other == block or @used[other] == old @used[other] }
+  claim succeeds == (old self).has_power_for(@timings.erase)
+  claim if succeeds {
+    @is_blank(block) and @has_taken(old self, @timings.erase.micros())
+  }
 
+  claim if not (old self).has_power() { identical(self, old self) }
+  claim if fails and old @power_left is some(left) and left > 0s {
+    @spoiled[block] and @has_taken(old self, left.micros())
+  }
+
+  claim every other in 0..@geometry.blocks {
+    other == block or (@used[other] == old @used[other] and @spoiled[other] == old @spoiled[other])
+  }
+
+  time = min(@timings.erase, @power_left else @timings.erase)
+  @spend(time)
   @used[block] = 0
-  @elapsed += @timings.erase
+  @spoiled[block] = time < @timings.erase
+  if @spoiled[block] { fail PowerLost {} }
+}
+
+// Begins an operation, unless the power is off. The board holds enough charge to finish it.
+fn Chip.spend(edit self, time: Duration) fails PowerLost {
+  if not @has_power() { fail PowerLost {} }
+  @elapsed += time
+  if @power_left is some(left) { @power_left = max(left - time, 0s) }
 }
 
 fn Chip.use_next_page(edit self, block: Size) -> Size {
@@ -146,12 +209,15 @@ spec fn page_in(bytes: [u8], size: Int, address: Int) -> [u8] {
 }
 
 // The rules for any operation, including one that's added later. A block is either erased whole or
-// gains at most its next page, and a page that stays programmed keeps its bytes.
+// gains at most its next page, and a page that stays programmed keeps its bytes. A spoiled block
+// gains none, and nothing happens without power.
 spec fn Chip.has_kept_rules(self, before: Chip) -> Bool {
   @geometry == before.geometry
     and (every block in 0..@geometry.blocks {
-      @used[block] == 0 or 0 <= @used[block] - before.used[block] <= 1
+      @used[block] == 0
+        or (0 <= @used[block] - before.used[block] <= 1 and not before.spoiled[block])
     })
+    and (before.has_power() or (@has_same_blocks(before) and @elapsed == before.elapsed))
     and every address in 0..@geometry.pages() {
       if before.is_programmed(address) and @is_programmed(address) {
         @page_bytes(address) == before.page_bytes(address)
@@ -160,16 +226,24 @@ spec fn Chip.has_kept_rules(self, before: Chip) -> Bool {
 }
 
 // No operation is free, or a write could hide work in it. Each changes at most one block, and the
-// clock moves on by at least the time to program a page or to erase, if that's what it did.
+// clock moves on by at least the time to program a page or to erase, if that's what it did. Only an
+// erase that spoils its block can be shorter, and then the power is off.
 spec fn Chip.has_timed_its_work(self, before: Chip) -> Bool {
   @timings == before.timings and @elapsed >= before.elapsed and every block in 0..@geometry.blocks {
-    if @used[block] != before.used[block] {
+    if not @has_same_block(before, block) {
       time = if @used[block] == 0 { @timings.erase } else { @timings.program }
-      @elapsed >= before.elapsed + time and every other in 0..@geometry.blocks {
-        other == block or @used[other] == before.used[other]
-      }
+      (if @spoiled[block] { not @has_power() } else { @elapsed >= before.elapsed + time })
+        and every other in 0..@geometry.blocks { other == block or @has_same_block(before, other) }
     }
   }
+}
+
+spec fn Chip.has_same_block(self, before: Chip, block: Int) -> Bool {
+  @used.get(block) == before.used.get(block) and @spoiled.get(block) == before.spoiled.get(block)
+}
+
+spec fn Chip.has_same_blocks(self, before: Chip) -> Bool {
+  @used == before.used and @spoiled == before.spoiled
 }
 
 // The time for all the programs, copies and erases that a function has asked for so far.
@@ -179,9 +253,37 @@ pub spec fn micros_of_work(timings: Timings) -> Int {
     + Chip.erase.calls.size * timings.erase.micros()
 }
 
-// Whether the clock has moved on by this much, and nothing else has changed.
+pub spec fn Chip.has_power_for(self, time: Duration) -> Bool {
+  if @power_left is some(left) { left >= time }
+}
+
+// Whether the clock has moved on by exactly this much, or else as far as it can go, and any cut is
+// that much nearer.
+pub spec fn Chip.has_taken(self, before: Chip, micros: Int) -> Bool {
+  @elapsed.micros() == min(before.elapsed.micros() + micros, clock_limit.micros())
+    and if before.power_left is some(had) {
+      @power_left is some(left) and left.micros() == max(had.micros() - micros, 0)
+    } else {
+      @power_left is none
+    }
+}
+
+// Whether the power has gone, at a cut that was due in less than this time, and the clock has moved
+// on by no more than that.
+pub spec fn Chip.was_cut_within(self, before: Chip, micros: Int) -> Bool {
+  not @has_power()
+    and (before.power_left is some(had) and had.micros() < micros)
+    and 0 <= @elapsed.micros() - before.elapsed.micros() <= micros
+}
+
+// Whether nothing has changed but the clock and the power.
+pub spec fn Chip.has_same_cells(self, before: Chip) -> Bool {
+  identical(self, Chip { ..before, elapsed: @elapsed, power_left: @power_left })
+}
+
+// Whether this much time has gone by, and nothing else has changed.
 pub spec fn Chip.has_only_aged(self, before: Chip, time: Duration) -> Bool {
-  identical(self, Chip { ..before, elapsed: before.elapsed + time })
+  @has_same_cells(before) and @has_taken(before, time.micros())
 }
 
 // Whether a block has gained one page, at this address and with these contents, and no other page
@@ -195,6 +297,7 @@ pub spec fn Chip.has_appended(
 ) -> Bool {
   @geometry == before.geometry
     and @timings == before.timings
+    and @spoiled == before.spoiled
     and block < @geometry.blocks
     and address < @geometry.pages()
     and address / @geometry.pages_per_block == block

@@ -70,3 +70,39 @@ test "a geometry can't have more bytes than a list can hold" {
   expect is_geometry(1024, 64, 1 << 32)
   expect not is_geometry(1024, 64, each(1 << 56, (1 << 32) + 1))
 }
+
+test "a read, program or copy that has begun is finished, and nothing begins after it" {
+  var chip = small_chip()
+  source = chip.program(0, "rain")
+  chip.cut_power(1us)
+  match each(0..3) {
+    0 => expect chip.read_text(source) == "rain" and chip.elapsed == 225us
+    1 => expect chip.program(1, "hail") == 2 and chip.elapsed == 400us
+    else => expect chip.copy_page(source, 1) == 2 and chip.elapsed == 425us
+  }
+
+  before = copy chip
+  expect chip.read_text(source) fails PowerLost {}
+  expect chip.program(2, "snow") fails PowerLost {}
+  expect chip.copy_page(source, 2) fails PowerLost {}
+  expect chip.erase(0) fails PowerLost {}
+  expect chip == before
+}
+
+test "an erase that would end after the cut stops there, and spoils its block" {
+  var chip = small_chip()
+  source = chip.program(0, "rain")
+  after = each(1us, 1999us)
+  chip.cut_power(after)
+  expect chip.erase(0) fails PowerLost {}
+  expect chip.elapsed == 200us + after
+  expect not chip.is_programmed(source) and chip.is_full(0)
+}
+
+test "an erase that ends at the cut is whole" {
+  var chip = small_chip()
+  _ = chip.program(0, "rain")
+  chip.cut_power(2ms)
+  chip.erase(0)
+  expect chip.is_blank(0) and not chip.has_power()
+}

@@ -7,7 +7,7 @@
 part page_log_lemmas
 
 import ./block_queue { BlockQueue }
-import ./chip { Chip, Geometry, Timings, clock_limit, micros_of_work }
+import ./chip { Chip, Geometry, PowerLost, Timings, micros_of_work }
 import ./page_map { PageMap, count_finds_pages, some_block_is_sparse }
 import ./plan { Plan, keeps_up }
 
@@ -57,19 +57,22 @@ pub fn PageLog.new(geometry: Geometry, timings: Timings, plan: Plan) -> PageLog 
   }
 }
 
+pub fn PageLog.cut_power(edit self, after: Duration) { @chip.cut_power(after) }
+
 // Returns false if the page has never been written.
-pub fn PageLog.read(edit self, page: Size, edit buffer: [u8]) -> Bool {
+pub fn PageLog.read(edit self, page: Size, edit buffer: [u8]) -> Bool fails PowerLost {
   require page < @plan.capacity, buffer.size == @chip.geometry.page_size
-  proved require @is_ready()
+  proved require @is_ready(), @chip.has_power()
   claim never panics
-  claim if @contents(page) is some(stored) {
-    result and buffer == stored
-  } else {
-    not result and buffer == old buffer
-  }
+  claim succeeds
+    and if @contents(page) is some(stored) {
+      result and buffer == stored
+    } else {
+      not result and buffer == old buffer
+    }
 
   claim @is_ready() and @has_same_pages(old self)
-  claim @has_only_aged(old self, if result { @chip.timings.read } else { 0s })
+  claim succeeds and @has_only_aged(old self, if result { @chip.timings.read } else { 0s })
 
   address = @map.address_of(page) else return false
   @chip.read(address, edit buffer)
@@ -77,13 +80,17 @@ pub fn PageLog.read(edit self, page: Size, edit buffer: [u8]) -> Bool {
 }
 
 // Returns the time that it took. That's added up here, since the chip's clock may have stopped.
-pub fn PageLog.write(edit self, page: Size, contents: [u8]) -> ignorable Duration {
+pub fn PageLog.write(edit self, page: Size, contents: [u8]) -> ignorable Duration fails PowerLost {
   require page < @plan.capacity, contents.size == @chip.geometry.page_size
-  proved require @is_ready()
+  proved require @is_ready(), @chip.has_power()
   claim never panics
-  claim @is_ready() and @has_written(old self, page, contents)
-  claim result <= @plan.max_delay
-  claim result.micros() == micros_of_work(@chip.timings) and @has_taken(old self, result.micros())
+  claim @has_written(old self, page, contents)
+  claim if fails { @chip.was_cut_within(old @chip, @plan.max_delay.micros()) }
+  claim if succeeds { @is_ready() and result <= @plan.max_delay }
+  claim if succeeds {
+    result.micros() == micros_of_work(@chip.timings) and @has_taken(old self, result.micros())
+  }
+
   claim Chip.program.calls.size == 1 and Chip.erase.calls.size <= 1
   claim Chip.copy_page.calls.size <= @plan.copies_per_write
   claim if Chip.erase called { Chip.copy_page.calls.size <= @plan.copies_with_erase }
@@ -97,15 +104,17 @@ pub fn PageLog.write(edit self, page: Size, contents: [u8]) -> ignorable Duratio
   @chip.timings.program + cleaning
 }
 
-fn PageLog.store(edit self, page: Size, contents: [u8]) {
-  proved require page < @plan.capacity, contents.size == @chip.geometry.page_size, @room() > 0
+fn PageLog.store(edit self, page: Size, contents: [u8]) fails PowerLost {
+  proved require page < @plan.capacity, contents.size == @chip.geometry.page_size
+  proved require @room() > 0, @chip.has_power()
   claim never panics
-  claim @has_written(old self, page, contents)
+  claim succeeds and @has_written(old self, page, contents)
   claim @has_taken(old self, @chip.timings.program.micros()) and Chip.program.calls.size == 1
   claim @open == old @open and @victim == old @victim
   claim @room() == (old self).room() - 1 and @map.live[@open] > 0
   claim if @victim != @open {
-    @map.live[@victim] <= old @map.live[@victim] and @chip.used[@victim] == old @chip.used[@victim]
+    @map.live[@victim] <= old @map.live[@victim]
+      and @chip.room(@victim) == (old @chip).room(@victim)
   }
 
   proof queue_has_room(self)
@@ -136,13 +145,17 @@ fn PageLog.choose_victim(edit self) {
 }
 
 // Does one write's share of the cleaning, and returns the time that it took.
-fn PageLog.clean_step(edit self) -> Duration {
+fn PageLog.clean_step(edit self) -> Duration fails PowerLost {
   proved require @victim != @open, @can_finish_in(@room() + 1)
   claim never panics
   claim @has_same_pages(old self) and @open == old @open and @victim == old @victim
-  claim @chip.is_blank(@victim) or @can_finish_in(@room())
-  claim 0s <= result <= @plan.max_delay - @chip.timings.program
-  claim result.micros() == micros_of_work(@chip.timings) and @has_taken(old self, result.micros())
+  claim if fails { @chip.was_cut_within(old @chip, @cleaning_micros()) }
+  claim if succeeds { @chip.is_blank(@victim) or @can_finish_in(@room()) }
+  claim if succeeds { 0 <= result.micros() <= @cleaning_micros() }
+  claim if succeeds {
+    result.micros() == micros_of_work(@chip.timings) and @has_taken(old self, result.micros())
+  }
+
   claim Chip.copy_page.calls.size <= @plan.copies_per_write and Chip.erase.calls.size <= 1
   claim if Chip.erase called { Chip.copy_page.calls.size <= @plan.copies_with_erase }
 
@@ -168,21 +181,26 @@ fn PageLog.clean_step(edit self) -> Duration {
 
 // The map is asked at the moment of copying, and not when the victim is chosen. That's what keeps a
 // page that was overwritten in between from getting its old value back.
-fn PageLog.copy_next_live_page(edit self) {
+fn PageLog.copy_next_live_page(edit self) fails PowerLost {
   proved require @victim != @open, @map.live[@victim] > 0, @room() > 0
   claim never panics
   claim @has_same_pages(old self) and @open == old @open and @victim == old @victim
-  claim @map.live[@victim] == old @map.live[@victim] - 1 and @room() == (old self).room() - 1
-  claim @has_taken(old self, @chip.timings.copy_time().micros()) and Chip.copy_page.calls.size == 1
+  claim @map.live[@victim] == old @map.live[@victim] - Int(succeeds)
+  claim @room() == (old self).room() - Int(succeeds) and Chip.copy_page.calls.size == 1
+  claim succeeds == (old @chip).has_power()
+  claim @has_taken(old self, if succeeds { @chip.timings.copy_time().micros() } else { 0 })
 
   proof count_finds_pages(@map, @victim)
   loop {
     decreases @chip.geometry.pages() - @cursor
 
-    source = @cursor
+    page = @map.page_at(@cursor) else {
+      @cursor += 1
+      continue
+    }
+
+    _ = @map.place(page, @chip.copy_page(@cursor, @open))
     @cursor += 1
-    page = @map.page_at(source) else continue
-    _ = @map.place(page, @chip.copy_page(source, @open))
     return
   }
 }
@@ -211,15 +229,19 @@ pub spec fn PageLog.is_ready(self) -> Bool {
   @room() > 0 and (@chip.is_blank(@victim) or @can_finish_in(@room()))
 }
 
-spec fn PageLog.room(self) -> Int { @chip.geometry.pages_per_block - @chip.used[@open] }
+spec fn PageLog.room(self) -> Int { @chip.room(@open) }
 
 spec fn PageLog.can_finish_in(self, room: Int) -> Bool {
   keeps_up(room, @map.live[@victim], @plan.copies_per_write, @plan.copies_with_erase)
 }
 
-// Whether the clock has moved on by exactly this much, or else as far as it can go.
+// The most time that a write has for cleaning.
+spec fn PageLog.cleaning_micros(self) -> Int {
+  @plan.max_delay.micros() - @chip.timings.program.micros()
+}
+
 spec fn PageLog.has_taken(self, before: PageLog, micros: Int) -> Bool {
-  @chip.elapsed.micros() == min(before.chip.elapsed.micros() + micros, clock_limit.micros())
+  @chip.has_taken(before.chip, micros)
 }
 
 pub spec fn PageLog.has_same_setup(self, before: PageLog) -> Bool {
