@@ -24,6 +24,20 @@ pub fn Timings.copy_time(self) -> Duration { @read + @program }
 // The longest Duration, which is about 36,000 years. The chip still works once its clock is here.
 pub const clock_limit = 1us * (1 << 60)
 
+// What's kept in a page's spare bytes, which are programmed and read with it. It takes 16 of
+// the 32.
+pub data Spare {
+  // Which of the caller's pages this is a value of.
+  page: u32,
+  // The capacity that it was written under.
+  capacity: u32,
+  // How many pages were programmed before it. Of a page's values, the latest has the highest.
+  sequence: Int,
+}
+
+// What a look at a page finds.
+pub type Sight = blank | spoiled | programmed(Spare)
+
 pub data PowerLost {}
 
 PowerLost is Shown {
@@ -43,10 +57,11 @@ pub type Chip {
   // Whether each block's last erase was cut short. Such a block has no pages, and takes none.
   spoiled: List<Bool>,
   bytes: List<u8>,
+  spares: List<Spare>,
 }
   claim @used.size == @geometry.blocks and @bytes.size == @geometry.pages() * @geometry.page_size
   claim every count in @used { count <= @geometry.pages_per_block }
-  claim @spoiled.size == @geometry.blocks
+  claim @spoiled.size == @geometry.blocks and @spares.size == @geometry.pages()
   claim every block in 0..@geometry.blocks {
     if @spoiled[block] { @used[block] == 0 }
   }
@@ -64,6 +79,7 @@ pub fn Chip.new(geometry: Geometry, timings: Timings) -> Chip {
     used: List.filled(geometry.blocks, u32(0)),
     spoiled: List.filled(geometry.blocks, false),
     bytes: List.filled(geometry.pages() * geometry.page_size, u8(0)),
+    spares: List.filled(geometry.pages(), Spare { page: 0, capacity: 0, sequence: 0 }),
   }
 }
 
@@ -113,33 +129,49 @@ pub fn Chip.read(edit self, address: Size, edit buffer: [u8]) fails PowerLost {
   buffer.copy_from(@bytes[start..start + buffer.size])
 }
 
+// Reads a page for its spare bytes. That takes a read's time, whatever it finds.
+pub fn Chip.look(edit self, address: Size) -> Sight fails PowerLost {
+  require address < @geometry.pages()
+  claim never panics
+  claim succeeds == (old self).has_power()
+  claim if fails { identical(self, old self) }
+  claim if succeeds {
+    result == @sight(address) and @has_only_aged(old self, @timings.read)
+  }
+
+  @spend(@timings.read)
+  if @is_programmed(address) { return :programmed(@spares[address]) }
+  if @spoiled[address / @geometry.pages_per_block] { :spoiled } else { :blank }
+}
+
 // Programs the next page of a block, and returns its address. There's no way to name another page,
 // so none can be programmed twice or out of order.
-pub fn Chip.program(edit self, block: Size, contents: [u8]) -> Size fails PowerLost {
+pub fn Chip.program(edit self, block: Size, contents: [u8], spare: Spare) -> Size fails PowerLost {
   require block < @geometry.blocks, not @is_full(block), contents.size == @geometry.page_size
   claim never panics
   claim succeeds == (old self).has_power()
   claim if fails { identical(self, old self) }
-  claim if succeeds { @has_appended(old self, block, result, contents) }
+  claim if succeeds { @has_appended(old self, block, result, contents, spare) }
   claim if succeeds { @has_taken(old self, @timings.program.micros()) }
 
   @spend(@timings.program)
-  address = @use_next_page(block)
+  address = @use_next_page(block, spare)
   start = address * @geometry.page_size
   @bytes[start..start + contents.size].copy_from(contents)
   proof other_pages_are_kept(old @bytes, @bytes, @geometry, address)
   address
 }
 
-// Reads a page, programs it as the next page of a block, and returns its new address.
-pub fn Chip.copy_page(edit self, source: Size, block: Size) -> Size fails PowerLost {
+// Reads a page, programs it as the next page of a block with new spare bytes, and returns its
+// address.
+pub fn Chip.copy_page(edit self, source: Size, block: Size, spare: Spare) -> Size fails PowerLost {
   require source < @geometry.pages(), @is_programmed(source)
   require block < @geometry.blocks, not @is_full(block)
   claim never panics
   claim succeeds == (old self).has_power()
   claim if fails { identical(self, old self) }
   claim if succeeds {
-    @has_appended(old self, block, result, (old self).page_bytes(source))
+    @has_appended(old self, block, result, (old self).page_bytes(source), spare)
   }
 
   claim if succeeds {
@@ -147,7 +179,7 @@ pub fn Chip.copy_page(edit self, source: Size, block: Size) -> Size fails PowerL
   }
 
   @spend(@timings.copy_time())
-  address = @use_next_page(block)
+  address = @use_next_page(block, spare)
   size = @geometry.page_size
   @bytes.copy_items(source * size, address * size, size)
   proof other_pages_are_kept(old @bytes, @bytes, @geometry, address)
@@ -187,11 +219,12 @@ fn Chip.spend(edit self, time: Duration) fails PowerLost {
   if @power_left is some(left) { @power_left = max(left - time, 0s) }
 }
 
-fn Chip.use_next_page(edit self, block: Size) -> Size {
+fn Chip.use_next_page(edit self, block: Size, spare: Spare) -> Size {
   require block < @geometry.blocks, not @is_full(block)
 
   address = block * @geometry.pages_per_block + @used[block]
   @used[block] += 1
+  @spares[address] = spare
   address
 }
 
@@ -199,6 +232,13 @@ fn Chip.use_next_page(edit self, block: Size) -> Size {
 
 pub spec fn Chip.page_bytes(self, address: Int) -> [u8] {
   page_in(@bytes, @geometry.page_size, address)
+}
+
+pub spec fn Chip.sight(self, address: Int) -> Sight {
+  require 0 <= address < @geometry.pages()
+
+  if @is_programmed(address) { return :programmed(@spares[address]) }
+  if @spoiled[address / @geometry.pages_per_block] { :spoiled } else { :blank }
 }
 
 spec fn page_in(bytes: [u8], size: Int, address: Int) -> [u8] {
@@ -221,6 +261,7 @@ spec fn Chip.has_kept_rules(self, before: Chip) -> Bool {
     and every address in 0..@geometry.pages() {
       if before.is_programmed(address) and @is_programmed(address) {
         @page_bytes(address) == before.page_bytes(address)
+          and @spares[address] == before.spares[address]
       }
     }
 }
@@ -294,6 +335,7 @@ pub spec fn Chip.has_appended(
   block: Size,
   address: Size,
   contents: [u8],
+  spare: Spare,
 ) -> Bool {
   @geometry == before.geometry
     and @timings == before.timings
@@ -306,8 +348,11 @@ pub spec fn Chip.has_appended(
       @used[other] == before.used[other] + Int(other == block)
     })
     and @page_bytes(address) == contents
+    and @spares[address] == spare
     and every other in 0..@geometry.pages() {
-      other == address or @page_bytes(other) == before.page_bytes(other)
+      other == address
+        or (@page_bytes(other) == before.page_bytes(other)
+          and @spares[other] == before.spares[other])
     }
 }
 

@@ -1,6 +1,9 @@
 import sim
 import tasks
 
+const first = Spare { page: 1, capacity: 4, sequence: 0 }
+const second = Spare { ..first, sequence: 1 }
+
 fn small_chip() -> Chip {
   Chip(
     Geometry { blocks: 3, pages_per_block: 2, page_size: 4 },
@@ -20,9 +23,9 @@ fn Chip.read_text(edit self, address: Size) -> Text {
 test "a block's pages are programmed in order until it's full" {
   var chip = small_chip()
   expect chip.is_blank(1)
-  expect chip.program(1, "rain") == 2
+  expect chip.program(1, "rain", first) == 2
   expect not chip.is_blank(1) and not chip.is_full(1) and not chip.is_programmed(3)
-  expect chip.program(1, "hail") == 3
+  expect chip.program(1, "hail", first) == 3
   expect chip.is_full(1)
   expect chip.read_text(2) == "rain"
   expect chip.read_text(3) == "hail"
@@ -30,30 +33,41 @@ test "a block's pages are programmed in order until it's full" {
 
 test "a copy outlives the erase of its source" {
   var chip = small_chip()
-  source = chip.program(0, "rain")
-  expect chip.copy_page(source, 2) == 4
+  source = chip.program(0, "rain", first)
+  expect chip.copy_page(source, 2, second) == 4
   chip.erase(0)
   expect chip.is_blank(0) and not chip.is_programmed(source)
-  expect chip.program(0, "snow") == source
+  expect chip.program(0, "snow", first) == source
   expect chip.read_text(4) == "rain"
 }
 
 test "each operation moves the clock by its own time" {
   var chip = small_chip()
-  _ = chip.program(0, "rain")
+  _ = chip.program(0, "rain", first)
   expect chip.elapsed == 200us
   _ = chip.read_text(0)
   expect chip.elapsed == 225us
-  _ = chip.copy_page(0, 1)
+  _ = chip.copy_page(0, 1, second)
   expect chip.elapsed == 450us
   chip.erase(0)
   expect chip.elapsed == 2450us
 }
 
+test "a page's spare bytes are programmed with it, and a look takes one read whatever it finds" {
+  var chip = small_chip()
+  source = chip.program(0, "rain", first)
+  copied = chip.copy_page(source, 1, second)
+  expect chip.look(source) == :programmed(first) and chip.look(copied) == :programmed(second)
+  expect chip.look(copied + 1) == :blank
+  expect chip.elapsed == 425us + 75us
+  chip.erase(0)
+  expect chip.look(source) == :blank
+}
+
 test "the clock stops at its limit, and the chip goes on working" {
   var chip = small_chip()
   chip.elapsed = clock_limit - 1us
-  _ = chip.program(0, "rain")
+  _ = chip.program(0, "rain", first)
   expect chip.elapsed == clock_limit
   expect chip.read_text(0) == "rain"
   expect chip.elapsed == clock_limit
@@ -73,25 +87,26 @@ test "a geometry can't have more bytes than a list can hold" {
 
 test "a read, program or copy that has begun is finished, and nothing begins after it" {
   var chip = small_chip()
-  source = chip.program(0, "rain")
+  source = chip.program(0, "rain", first)
   chip.cut_power(1us)
   match each(0..3) {
     0 => expect chip.read_text(source) == "rain" and chip.elapsed == 225us
-    1 => expect chip.program(1, "hail") == 2 and chip.elapsed == 400us
-    else => expect chip.copy_page(source, 1) == 2 and chip.elapsed == 425us
+    1 => expect chip.program(1, "hail", first) == 2 and chip.elapsed == 400us
+    else => expect chip.copy_page(source, 1, second) == 2 and chip.elapsed == 425us
   }
 
   before = copy chip
   expect chip.read_text(source) fails PowerLost {}
-  expect chip.program(2, "snow") fails PowerLost {}
-  expect chip.copy_page(source, 2) fails PowerLost {}
+  expect chip.program(2, "snow", first) fails PowerLost {}
+  expect chip.copy_page(source, 2, second) fails PowerLost {}
   expect chip.erase(0) fails PowerLost {}
+  expect chip.look(source) fails PowerLost {}
   expect chip == before
 }
 
 test "an erase that would end after the cut stops there, and spoils its block" {
   var chip = small_chip()
-  source = chip.program(0, "rain")
+  source = chip.program(0, "rain", first)
   after = each(1us, 1999us)
   chip.cut_power(after)
   expect chip.erase(0) fails PowerLost {}
@@ -101,7 +116,7 @@ test "an erase that would end after the cut stops there, and spoils its block" {
 
 test "an erase that ends at the cut is whole" {
   var chip = small_chip()
-  _ = chip.program(0, "rain")
+  _ = chip.program(0, "rain", first)
   chip.cut_power(2ms)
   chip.erase(0)
   expect chip.is_blank(0) and not chip.has_power()

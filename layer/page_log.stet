@@ -7,7 +7,7 @@
 part page_log_lemmas
 
 import ./block_queue { BlockQueue }
-import ./chip { Chip, Geometry, PowerLost, Timings, micros_of_work }
+import ./chip { Chip, Geometry, PowerLost, Spare, Timings, micros_of_work }
 import ./page_map { PageMap, count_finds_pages, some_block_is_sparse }
 import ./plan { Plan, keeps_up }
 
@@ -24,6 +24,8 @@ pub type PageLog {
   // All the other blocks with at most `plan.max_live` live pages. The plan allows for any of them,
   // so there's no need to search for the emptiest.
   candidates: BlockQueue,
+  // The sequence number for the next page that's programmed.
+  sequence: Int = 0,
 }
   claim @plan.suits(@chip.geometry, @chip.timings)
   claim @map.geometry == @chip.geometry and @map.capacity() == @plan.capacity
@@ -118,7 +120,8 @@ fn PageLog.store(edit self, page: Size, contents: [u8]) fails PowerLost {
   }
 
   proof queue_has_room(self)
-  address = @chip.program(@open, contents)
+  address = @chip.program(@open, contents, @spare_for(page))
+  @sequence += 1
   previous = @map.place(page, address) else return
 
   // A full block's count only falls, so it reaches the limit just once.
@@ -199,10 +202,17 @@ fn PageLog.copy_next_live_page(edit self) fails PowerLost {
       continue
     }
 
-    _ = @map.place(page, @chip.copy_page(@cursor, @open))
+    _ = @map.place(page, @chip.copy_page(@cursor, @open, @spare_for(page)))
+    @sequence += 1
     @cursor += 1
     return
   }
+}
+
+// A copy gets a new number too. Otherwise a reopening might prefer the original, and lose the
+// cleaning that had been done.
+fn PageLog.spare_for(self, page: Size) -> Spare {
+  Spare { page: u32(page), capacity: u32(@plan.capacity), sequence: @sequence }
 }
 
 fn PageLog.open_next_block(edit self) {

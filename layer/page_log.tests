@@ -43,6 +43,13 @@ test "overwriting a page midway through cleaning doesn't revive its old value" {
   }
 }
 
+test "writes and copies are numbered in one sequence, beside their page and the capacity" {
+  var log = new_log(Geometry { ..small, blocks: 2, pages_per_block: 2 }, quick_erase, 2)
+  for page in [0, 1, 0] { log.write(page, "rain") }
+  expect log.chip.look(2) == :programmed(Spare { page: 0, capacity: 2, sequence: 2 })
+  expect log.chip.look(3) == :programmed(Spare { page: 1, capacity: 2, sequence: 3 })
+}
+
 type Workload = in_order | scattered | one_page | fullest_block
 
 fn PageLog.next_page(self, workload: Workload, turn: Int, edit rng: random.Rng) -> Int {
