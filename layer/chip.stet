@@ -44,7 +44,8 @@ PowerLost is Shown {
   fn text(self) -> Text { "power was lost" }
 }
 
-// A page's address is its block times `pages_per_block`, plus its position in that block.
+// A page's address is its block times `pages_per_block`, plus its position in that block. Code can
+// only learn what's on the chip by reading it.
 pub type Chip {
   pub readonly geometry: Geometry,
   pub readonly timings: Timings,
@@ -53,7 +54,7 @@ pub type Chip {
   // a time on the clock, since that may have stopped.
   pub readonly power_left: Duration? = none,
   // How many pages of each block have been programmed since it was erased.
-  pub readonly used: List<u32>,
+  used: List<u32>,
   // Whether each block's last erase was cut short. Such a block has no pages, and takes none.
   spoiled: List<Bool>,
   bytes: List<u8>,
@@ -83,21 +84,11 @@ pub fn Chip.new(geometry: Geometry, timings: Timings) -> Chip {
   }
 }
 
-pub fn Chip.is_blank(self, block: Size) -> Bool {
-  proved require block < @geometry.blocks
-  claim never panics
-
-  @room(block) == @geometry.pages_per_block
+fn Chip.is_full(self, block: Size) -> Bool {
+  @spoiled[block] or @used[block] == @geometry.pages_per_block
 }
 
-pub fn Chip.is_full(self, block: Size) -> Bool { @room(block) == 0 }
-
-// How many more pages a block can take before it has to be erased.
-pub fn Chip.room(self, block: Size) -> Int {
-  if @spoiled[block] { 0 } else { @geometry.pages_per_block - @used[block] }
-}
-
-pub fn Chip.is_programmed(self, address: Size) -> Bool {
+fn Chip.is_programmed(self, address: Size) -> Bool {
   require address < @geometry.pages()
   claim never panics
 
@@ -232,6 +223,19 @@ fn Chip.use_next_page(edit self, block: Size, spare: Spare) -> Size {
 
 pub spec fn Chip.page_bytes(self, address: Int) -> [u8] {
   page_in(@bytes, @geometry.page_size, address)
+}
+
+// How many more pages a block can take before it has to be erased.
+pub spec fn Chip.room(self, block: Int) -> Int {
+  require 0 <= block < @geometry.blocks
+
+  if @spoiled[block] { 0 } else { @geometry.pages_per_block - @used[block] }
+}
+
+pub spec fn Chip.is_blank(self, block: Int) -> Bool {
+  require 0 <= block < @geometry.blocks
+
+  @room(block) == @geometry.pages_per_block
 }
 
 pub spec fn Chip.sight(self, address: Int) -> Sight {

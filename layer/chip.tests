@@ -14,6 +14,8 @@ fn small_chip() -> Chip {
 // Saves a test from making the billions of copies that it takes to run the clock out.
 pub fn set_clock(edit chip: Chip, elapsed: Duration) { chip.elapsed = elapsed }
 
+fn Chip.is_erased(self, block: Size) -> Bool { @used[block] == 0 and not @spoiled[block] }
+
 fn Chip.read_text(edit self, address: Size) -> Text {
   var buffer = [u8(0); 4]
   @read(address, edit buffer)
@@ -22,9 +24,9 @@ fn Chip.read_text(edit self, address: Size) -> Text {
 
 test "a block's pages are programmed in order until it's full" {
   var chip = small_chip()
-  expect chip.is_blank(1)
+  expect chip.is_erased(1)
   expect chip.program(1, "rain", first) == 2
-  expect not chip.is_blank(1) and not chip.is_full(1) and not chip.is_programmed(3)
+  expect not chip.is_erased(1) and not chip.is_full(1) and not chip.is_programmed(3)
   expect chip.program(1, "hail", first) == 3
   expect chip.is_full(1)
   expect chip.read_text(2) == "rain"
@@ -36,7 +38,7 @@ test "a copy outlives the erase of its source" {
   source = chip.program(0, "rain", first)
   expect chip.copy_page(source, 2, second) == 4
   chip.erase(0)
-  expect chip.is_blank(0) and not chip.is_programmed(source)
+  expect chip.is_erased(0) and not chip.is_programmed(source)
   expect chip.program(0, "snow", first) == source
   expect chip.read_text(4) == "rain"
 }
@@ -119,5 +121,5 @@ test "an erase that ends at the cut is whole" {
   _ = chip.program(0, "rain", first)
   chip.cut_power(2ms)
   chip.erase(0)
-  expect chip.is_blank(0) and not chip.has_power()
+  expect chip.is_erased(0) and not chip.has_power()
 }

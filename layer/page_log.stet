@@ -15,6 +15,8 @@ pub type PageLog {
   pub readonly plan: Plan,
   pub readonly chip: Chip,
   map: PageMap,
+  // How many more pages each block can take. The chip could only tell us by reading them.
+  rooms: List<u32>,
   // The block that writes and copies go to.
   open: Size,
   // The block to open next. It's chosen after the first write to `open`, and equals it until then.
@@ -29,6 +31,11 @@ pub type PageLog {
 }
   claim @plan.suits(@chip.geometry, @chip.timings)
   claim @map.geometry == @chip.geometry and @map.capacity() == @plan.capacity
+  claim @rooms.size == @chip.geometry.blocks
+  claim every block, room in @rooms { room == @chip.room(block) }
+  claim every block, room in @rooms {
+    block == @open or room == 0 or room == @chip.geometry.pages_per_block
+  }
   claim @open < @chip.geometry.blocks and @victim < @chip.geometry.blocks
   claim @candidates.capacity() == @chip.geometry.blocks
   claim @victim == @open or @map.live[@victim] <= @plan.max_live
@@ -36,7 +43,7 @@ pub type PageLog {
   claim are_candidates(@candidates.items(), @map.live, @plan.max_live, @open, @victim)
   claim every page in 0..@plan.capacity {
     if @map.address_of(page) is some(address) {
-      @chip.is_programmed(address)
+      @chip.sight(address) is :programmed(_)
         and if @victim != @open and @map.is_in_block(page, @victim) { @cursor <= address }
     }
   }
@@ -53,6 +60,7 @@ pub fn PageLog.new(geometry: Geometry, timings: Timings, plan: Plan) -> PageLog 
     plan,
     chip: Chip(geometry, timings),
     map: PageMap(geometry, plan.capacity),
+    rooms: List.filled(geometry.blocks, u32(geometry.pages_per_block)),
     open,
     victim: open,
     candidates,
@@ -101,8 +109,8 @@ pub fn PageLog.write(edit self, page: Size, contents: [u8]) -> ignorable Duratio
 
   // This has to follow the store. On a full chip, the page that it replaced is the only stale one.
   if @victim == @open { @choose_victim() }
-  cleaning = if @chip.is_blank(@victim) { 0s } else { @clean_step() }
-  if @chip.is_full(@open) { @open_next_block() }
+  cleaning = if @is_blank(@victim) { 0s } else { @clean_step() }
+  if @rooms[@open] == 0 { @open_next_block() }
   @chip.timings.program + cleaning
 }
 
@@ -122,6 +130,7 @@ fn PageLog.store(edit self, page: Size, contents: [u8]) fails PowerLost {
   proof queue_has_room(self)
   address = @chip.program(@open, contents, @spare_for(page))
   @sequence += 1
+  @rooms[@open] -= 1
   previous = @map.place(page, address) else return
 
   // A full block's count only falls, so it reaches the limit just once.
@@ -149,7 +158,7 @@ fn PageLog.choose_victim(edit self) {
 
 // Does one write's share of the cleaning, and returns the time that it took.
 fn PageLog.clean_step(edit self) -> Duration fails PowerLost {
-  proved require @victim != @open, @can_finish_in(@room() + 1)
+  proved require @victim != @open, not @is_blank(@victim), @can_finish_in(@room() + 1)
   claim never panics
   claim @has_same_pages(old self) and @open == old @open and @victim == old @victim
   claim if fails { @chip.was_cut_within(old @chip, @cleaning_micros()) }
@@ -179,6 +188,7 @@ fn PageLog.clean_step(edit self) -> Duration fails PowerLost {
   if remaining > @plan.copies_with_erase { return copying }
 
   @chip.erase(@victim)
+  @rooms[@victim] = u32(@chip.geometry.pages_per_block)
   copying + @chip.timings.erase
 }
 
@@ -204,6 +214,7 @@ fn PageLog.copy_next_live_page(edit self) fails PowerLost {
 
     _ = @map.place(page, @chip.copy_page(@cursor, @open, @spare_for(page)))
     @sequence += 1
+    @rooms[@open] -= 1
     @cursor += 1
     return
   }
@@ -216,7 +227,7 @@ fn PageLog.spare_for(self, page: Size) -> Spare {
 }
 
 fn PageLog.open_next_block(edit self) {
-  proved require @victim != @open, @chip.is_blank(@victim)
+  proved require @victim != @open, @chip.is_blank(@victim), @room() == 0
   claim never panics
   claim @is_ready() and @has_same_pages(old self) and @has_taken(old self, 0)
 
@@ -224,6 +235,8 @@ fn PageLog.open_next_block(edit self) {
   if @map.live[@open] <= @plan.max_live { @candidates.push(@open) }
   @open = @victim
 }
+
+fn PageLog.is_blank(self, block: Size) -> Bool { @rooms[block] == @chip.geometry.pages_per_block }
 
 // The claims above are written in terms of these definitions, which are never compiled.
 

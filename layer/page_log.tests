@@ -120,7 +120,7 @@ test "so does any chip" (
 // All that decides what later writes will do, which is everything but the clock and the bytes.
 fn PageLog.state(self) -> List<Int> {
   var state: List<Int> = [@open, @victim, @cursor]
-  for used in @chip.used { state.push(used) }
+  for room in @rooms { state.push(room) }
 
   // Pages are interchangeable, so it doesn't matter which one is at a live address.
   for address in 0..@chip.geometry.pages() { state.push(Int(@map.page_at(address) is none)) }
