@@ -106,6 +106,11 @@ pub fn Chip.cut_power(edit self, after: Duration) {
   if @has_power() { @power_left = max(after, 0s) }
 }
 
+// Turns the power on, with a new cut waiting if one is given.
+pub fn Chip.restore_power(edit self, cut_after: Duration?) {
+  @power_left = cut_after.map(after => max(after, 0s))
+}
+
 pub fn Chip.read(edit self, address: Size, edit buffer: [u8]) fails PowerLost {
   require address < @geometry.pages(), @is_programmed(address), buffer.size == @geometry.page_size
   claim never panics

@@ -114,6 +114,14 @@ test "an erase that would end after the cut stops there, and spoils its block" {
   expect chip.erase(0) fails PowerLost {}
   expect chip.elapsed == 200us + after
   expect not chip.is_programmed(source) and chip.is_full(0)
+
+  // What was done of the erase counts for nothing.
+  chip.restore_power(1999us)
+  expect chip.erase(0) fails PowerLost {}
+  chip.restore_power(none)
+  expect chip.look(source) == :spoiled and chip.look(source + 1) == :spoiled
+  chip.erase(0)
+  expect chip.look(source) == :blank and chip.program(0, "hail", second) == source
 }
 
 test "an erase that ends at the cut is whole" {
