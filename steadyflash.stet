@@ -3,9 +3,10 @@
 
 pub module
 
-import ./layer/chip { Chip, micros_of_work }
+import ./layer/chip { micros_of_work }
 import ./layer/page_log { PageLog }
 import ./layer/plan
+import ./layer/survey { Survey }
 
 pub type Geometry = chip.Geometry
 pub type Timings = chip.Timings
@@ -14,6 +15,10 @@ pub type PowerLost = chip.PowerLost
 pub type Capacity = plan.Capacity
 pub type Plan = plan.Plan
 pub type Refusal = plan.Refusal
+pub type OtherCapacity = survey.OtherCapacity
+
+// The chip itself, whose operations callers mustn't reach.
+type Nand = chip.Chip
 
 pub type BadRequest = no_such_page(Int) | wrong_size(Size)
 
@@ -25,6 +30,15 @@ BadRequest is Shown {
     }
   }
 }
+
+// A chip that has been taken from its layer. It's all that survives a cut.
+pub type Chip { nand: Nand }
+
+// The chip's clock.
+pub fn Chip.elapsed(self) -> Duration { @nand.elapsed }
+
+// Whether the chip is still here, and hasn't gone into a reopened layer.
+pub fn Chip.is_present(self) -> Bool { @nand.is_present() }
 
 pub type Flash { log: PageLog }
   claim if @has_power() { @log.is_ready() }
@@ -59,12 +73,35 @@ pub fn Flash.new(
   Flash { log: PageLog(geometry, timings, accepted) }
 }
 
+// Makes a layer with the pages that are on a chip, in at most `plan().max_reopening`. If it
+// succeeds, the chip moves into the layer. Otherwise it stays with the caller, who can try again.
+pub fn Flash.reopen(
+  edit from: Chip,
+  capacity: Capacity,
+  deadline: Duration? = none,
+  cut_after: Duration? = none,
+) -> Flash fails Refusal | OtherCapacity | PowerLost {
+  require from.is_present()
+
+  accepted = Plan(from.nand.geometry, from.nand.timings, capacity, deadline)
+  from.nand.restore_power(cut_after)
+  found = Survey(edit from.nand, capacity)
+  var log = PageLog.resume(from.nand.take_out(), accepted, found)
+  _ = log.catch_up() catch cut {
+    from = Chip { nand: log.take_chip() }
+    fail cut
+  }
+
+  Flash { log }
+}
+
 // The capacity, the copies that a write carries and the guaranteed delay. They never change.
 pub fn Flash.plan(self) -> Plan { @log.plan }
 
 pub fn Flash.page_size(self) -> Size { @log.chip.geometry.page_size }
 
-// The simulated time that all reads and writes so far have taken. It stops at about 36,000 years.
+// The chip's clock, which is the simulated time that all its work so far has taken. It stops at
+// about 36,000 years.
 pub fn Flash.elapsed(self) -> Duration { @log.chip.elapsed }
 
 // Cuts the power now, or after this much more time on the chip's clock. It replaces any cut that's
@@ -77,6 +114,15 @@ pub fn Flash.cut_power(edit self, after: Duration = 0s) {
 
   @log.cut_power(after)
 }
+
+// Cuts the power if it's still on, and hands over the chip. That can only be done once.
+pub fn Flash.take_chip(edit self) -> Chip {
+  require @has_chip()
+
+  Chip { nand: @log.take_chip() }
+}
+
+pub fn Flash.has_chip(self) -> Bool { @log.chip.is_present() }
 
 // Returns what was last written to a page, or none if nothing has been.
 pub fn Flash.read(edit self, page: Int) -> List<u8>? fails BadRequest | PowerLost {
@@ -142,10 +188,10 @@ pub fn Flash.write(edit self, page: Int, contents: [u8]) -> ignorable Duration
   }
 
   // That work is one program, and no more cleaning than the plan says.
-  claim Chip.program.calls.size == Int(is_begun) and Chip.erase.calls.size <= 1
-  claim Chip.read never called
-  claim Chip.copy_page.calls.size
-    <= if Chip.erase called { @plan().copies_with_erase } else { @plan().copies_per_write }
+  claim Nand.program.calls.size == Int(is_begun) and Nand.erase.calls.size <= 1
+  claim Nand.read never called
+  claim Nand.copy_page.calls.size
+    <= if Nand.erase called { @plan().copies_with_erase } else { @plan().copies_per_write }
 
   // Whatever cleaning it does, no other page is lost or goes back to an older value.
   claim if is_begun { @contents(page) == contents }

@@ -138,3 +138,161 @@ test "a cut comes on time even once the clock has stopped" {
   flash.write(0, [2])
   expect flash.write(0, [3]) fails PowerLost {}
 }
+
+fn Flash.values(edit self) -> List<Int?> {
+  var values = List<Int?>()
+  for page in 0..@plan().capacity { values.push(@read(page).map(bytes => Int(bytes[0]))) }
+  values
+}
+
+// Takes the chip and reopens it, which has to be within the bound, and to give the same plan.
+fn Flash.restart(edit self) {
+  plan = @plan()
+  start = @elapsed()
+  var taken = @take_chip()
+  expect taken.elapsed() == start
+  self = Flash.reopen(edit taken, plan.capacity)
+  expect @plan() == plan and @elapsed() - start <= plan.max_reopening
+}
+
+test "a reopened chip has its pages" {
+  var flash = after_eight_writes()
+  flash.cut_power(each(0s, 1us))
+  flash.restart()
+  expect flash.elapsed() == 1600us + 25us * 12
+  expect flash.values() == [7, 8, 3, 4, 5, 6]
+}
+
+test "taking the chip cuts the power, and reopening moves the chip into the new layer" {
+  var flash = after_eight_writes()
+  var taken = flash.take_chip()
+  flash.cut_power(1h)
+  expect flash.write(0, [9]) fails PowerLost {}
+  expect flash.read(0) fails PowerLost {}
+  expect flash.elapsed() == 1600us and not flash.has_chip() and taken.is_present()
+
+  var reopened = Flash.reopen(edit taken, 6)
+  expect reopened.has_chip() and not taken.is_present()
+  expect reopened.values() == [7, 8, 3, 4, 5, 6]
+}
+
+test "a write that's cut between its copies stays as the first reopening found it" {
+  var flash = after_eight_writes()
+  flash.cut_power(300us)
+  expect flash.write(4, [9]) fails PowerLost {}
+  expect flash.elapsed() == 2025us
+  for _ in 0..2 {
+    flash.restart()
+    expect flash.values() == [7, 8, 3, 4, 9, 6]
+  }
+}
+
+fn with_spoiled_block() -> Flash {
+  var flash = after_eight_writes()
+  expect flash.write(4, [9]) == 650us
+  flash.cut_power(1ms)
+  expect flash.write(2, [10]) fails PowerLost {}
+  expect flash.elapsed() == 3250us
+  flash
+}
+
+test "a layer keeps its delay after a spoiled erase" {
+  var flash = with_spoiled_block()
+  flash.restart()
+  expect flash.values() == [7, 8, 10, 4, 9, 6]
+  for turn in 0..1000 { expect flash.write(turn * turn % 7 % 6, [0]) <= 2200us }
+}
+
+test "a write whose erase ends at the cut succeeds" {
+  var flash = after_eight_writes()
+  flash.write(4, [9])
+  flash.cut_power(2200us)
+  expect flash.write(2, [10]) == 2200us
+  expect flash.read(2) fails PowerLost {}
+  flash.restart()
+  expect flash.values() == [7, 8, 10, 4, 9, 6]
+}
+
+test "a reopening can be cut any number of times" {
+  var flash = with_spoiled_block()
+  var taken = flash.take_chip()
+
+  // It needs twelve reads and an erase. Each of these cuts falls between two reads, or in the
+  // erase.
+  for tries in 0..23 {
+    start = taken.elapsed()
+    expect Flash.reopen(edit taken, 6, cut_after: 100us * tries) fails PowerLost {}
+    expect taken.elapsed() == start + 100us * tries
+  }
+
+  flash = Flash.reopen(edit taken, 6, cut_after: 2300us)
+  flash.restart()
+  expect flash.values() == [7, 8, 10, 4, 9, 6]
+}
+
+test "a cut that a reopening outruns is still waiting afterward" {
+  var flash = after_eight_writes()
+  var taken = flash.take_chip()
+  flash = Flash.reopen(edit taken, 6, cut_after: 25us * 13)
+  expect flash.read(0) == [7]
+  expect flash.read(0) fails PowerLost {}
+}
+
+test "a reopening is refused as a new layer is, and then for another capacity" {
+  var flash = after_eight_writes()
+  var taken = flash.take_chip()
+  expect Flash.reopen(edit taken, 9, cut_after: 0s) fails :too_little_spare(8)
+  expect Flash.reopen(edit taken, each(5, 6), deadline: 2ms) fails :deadline_too_short(2200us)
+  expect taken.elapsed() == 1600us
+  expect Flash.reopen(edit taken, each(5, 7), cut_after: 50us) fails OtherCapacity { capacity: 6 }
+  expect taken.elapsed() == 1625us
+  flash = Flash.reopen(edit taken, 6)
+  expect flash.values() == [7, 8, 3, 4, 5, 6]
+}
+
+test "a chip that was never written takes any capacity" {
+  var flash = Flash(tiny, typical, 6)
+  flash.cut_power()
+  expect flash.write(0, [1]) fails PowerLost {}
+  expect flash.elapsed() == 0s
+  var taken = flash.take_chip()
+  flash = Flash.reopen(edit taken, 8)
+  expect flash.plan() == Plan(tiny, typical, 8)
+  expect flash.values() == [none; 8]
+
+  // Reopening it didn't write it either.
+  taken = flash.take_chip()
+  expect Flash.reopen(edit taken, 1).plan().capacity == 1
+}
+
+test "the deadline doesn't apply to the reopening itself" {
+  geometry = Geometry { blocks: 1024, pages_per_block: 64, page_size: 1 }
+  var flash = Flash(geometry, typical, 58_000, deadline: 2500us)
+  flash.write(57_999, [1])
+  var taken = flash.take_chip()
+  flash = Flash.reopen(edit taken, 58_000, deadline: 2500us)
+  expect flash.elapsed() == 200us + 1_638_400us and flash.read(57_999) == [1]
+}
+
+test "a full chip lives through a cut at any point of a write" {
+  var flash = Flash(tiny, typical, 8)
+  for page in 0..8 { flash.write(page, [0]) }
+  expect flash.plan().max_delay == 2875us and flash.plan().max_reopening == 3175us
+
+  var expected = flash.values()
+  stride = each(0, 1, 3)
+  for turn in 1..=200 {
+    page = turn * stride % 8
+    flash.cut_power(15us * turn)
+    if 15us * turn < 2875us {
+      expect flash.write(page, [u8(turn)]) fails PowerLost {}
+    } else {
+      expect flash.write(page, [u8(turn)]) == 2875us
+    }
+
+    // Its program began before the cut, so the page has its new value either way.
+    expected[page] = turn
+    flash.restart()
+    expect flash.values() == expected
+  }
+}

@@ -12,6 +12,14 @@ pub fn BlockQueue.of_all(blocks: u32) -> BlockQueue {
   BlockQueue { ring: List.filled_by(blocks, block => u32(block)), front: 0, size: blocks }
 }
 
+// Returns an empty queue with room for every block of a chip.
+pub fn BlockQueue.new(blocks: u32) -> BlockQueue {
+  require blocks > 0
+  claim result.capacity() == blocks and result.size == 0
+
+  BlockQueue { ring: List.filled(blocks, u32(0)), front: 0, size: 0 }
+}
+
 pub fn BlockQueue.push(edit self, block: Size) {
   require @size < @ring.size, block <= u32.max_value()
   claim never panics

@@ -60,14 +60,21 @@ pub type Chip {
   bytes: List<u8>,
   spares: List<Spare>,
 }
-  claim @used.size == @geometry.blocks and @bytes.size == @geometry.pages() * @geometry.page_size
+  claim @used.size == @geometry.blocks
+  claim if @is_present() {
+    @bytes.size == @geometry.pages() * @geometry.page_size
+  } else {
+    not @has_power()
+  }
   claim every count in @used { count <= @geometry.pages_per_block }
   claim @spoiled.size == @geometry.blocks and @spares.size == @geometry.pages()
   claim every block in 0..@geometry.blocks {
     if @spoiled[block] { @used[block] == 0 }
   }
   claim if @power_left is some(left) { left >= 0s }
-  claim every pub method { @has_kept_rules(old self) and @has_timed_its_work(old self) }
+  claim every pub method except [take_out] {
+    @has_kept_rules(old self) and @has_timed_its_work(old self)
+  }
 
 // Returns a chip with every block erased.
 pub fn Chip.new(geometry: Geometry, timings: Timings) -> Chip {
@@ -108,8 +115,23 @@ pub fn Chip.cut_power(edit self, after: Duration) {
 
 // Turns the power on, with a new cut waiting if one is given.
 pub fn Chip.restore_power(edit self, cut_after: Duration?) {
+  proved require @is_present()
+
   @power_left = cut_after.map(after => max(after, 0s))
 }
+
+// Hands the chip over without copying its bytes. What's left behind never has power again.
+pub fn Chip.take_out(edit self) -> Chip {
+  claim never panics
+  claim identical(result, old self) and not @is_present()
+  claim identical(self, Chip { ..old self, power_left: 0s, bytes: @bytes })
+
+  bytes = replace(edit @bytes, [])
+  power_left = replace(edit @power_left, 0s)
+  Chip { ..self, power_left, bytes }
+}
+
+pub fn Chip.is_present(self) -> Bool { not @bytes.is_empty() }
 
 pub fn Chip.read(edit self, address: Size, edit buffer: [u8]) fails PowerLost {
   require address < @geometry.pages(), @is_programmed(address), buffer.size == @geometry.page_size

@@ -3,6 +3,9 @@
 // Each write goes to the next page of the open block, and then does a small step of cleaning
 // another block, the victim. The plan makes those steps just large enough for the victim to be
 // erased by the time that the open block is full.
+//
+// A cut can leave the cleaning one step behind, and no more, since a copy that's made is never
+// lost. So a reopening catches up by taking one step.
 
 part page_log_lemmas
 
@@ -10,6 +13,7 @@ import ./block_queue { BlockQueue }
 import ./chip { Chip, Geometry, PowerLost, Spare, Timings, micros_of_work }
 import ./page_map { PageMap, count_finds_pages, some_block_is_sparse }
 import ./plan { Plan, keeps_up }
+import ./survey { Survey }
 
 pub type PageLog {
   pub readonly plan: Plan,
@@ -67,7 +71,37 @@ pub fn PageLog.new(geometry: Geometry, timings: Timings, plan: Plan) -> PageLog 
   }
 }
 
+// Returns the log for a chip that has just been surveyed. It takes no writes until it has caught
+// up.
+pub fn PageLog.resume(take chip: Chip, plan: Plan, take found: Survey) -> PageLog {
+  Survey { map, rooms, sequence } = take found
+  geometry = chip.geometry
+
+  // The emptiest block is at least as quick to clean as the victim that the cut interrupted. Only
+  // the open block can be partly filled, and if none is, a full one can stand in for it.
+  var blocks = List.filled_by(geometry.blocks, block => block)
+  blocks.sort_by_int(block => rank(geometry, rooms[block], map.live[block]))
+  victim = blocks[0]
+  open = blocks[blocks.size - 1]
+
+  var candidates = BlockQueue(u32(geometry.blocks))
+  for block in blocks[1..blocks.size - 1] {
+    if map.live[block] <= plan.max_live { candidates.push(block) }
+  }
+
+  cursor = victim * geometry.pages_per_block
+  PageLog { plan, chip, map, rooms, open, victim, cursor, candidates, sequence }
+}
+
+// Puts blank blocks first, then full or spoiled ones from the emptiest, and a partly filled one
+// last.
+fn rank(geometry: Geometry, room: u32, live: u32) -> Int {
+  if room == geometry.pages_per_block { -1 } else if room == 0 { live } else { Int.max_value() }
+}
+
 pub fn PageLog.cut_power(edit self, after: Duration) { @chip.cut_power(after) }
+
+pub fn PageLog.take_chip(edit self) -> Chip { @chip.take_out() }
 
 // Returns false if the page has never been written.
 pub fn PageLog.read(edit self, page: Size, edit buffer: [u8]) -> Bool fails PowerLost {
@@ -109,9 +143,14 @@ pub fn PageLog.write(edit self, page: Size, contents: [u8]) -> ignorable Duratio
 
   // This has to follow the store. On a full chip, the page that it replaced is the only stale one.
   if @victim == @open { @choose_victim() }
+  @chip.timings.program + @catch_up()
+}
+
+// Does the cleaning that's due after a program, and returns the time that it took.
+pub fn PageLog.catch_up(edit self) -> ignorable Duration fails PowerLost {
   cleaning = if @is_blank(@victim) { 0s } else { @clean_step() }
   if @rooms[@open] == 0 { @open_next_block() }
-  @chip.timings.program + cleaning
+  cleaning
 }
 
 fn PageLog.store(edit self, page: Size, contents: [u8]) fails PowerLost {
