@@ -1,3 +1,5 @@
+import random
+
 // An erase takes as long as one copy, so cleaning is spread over as many writes as it can be.
 const quick_erase = Timings { read: 1us, program: 3us, erase: 4us }
 const small = Geometry { blocks: 3, pages_per_block: 8, page_size: 4 }
@@ -295,4 +297,66 @@ test "a full chip lives through a cut at any point of a write" {
     flash.restart()
     expect flash.values() == expected
   }
+}
+
+type Side = Int where 2 <= it <= 12
+
+// Half the time there's no cut. Otherwise it comes at any time up to just after the limit.
+fn some_cut(edit rng: random.Rng, limit: Duration) -> Duration? {
+  if rng.below(2) == 0 { none } else { 1us * rng.below(limit.micros() + 2) }
+}
+
+test "any chip agrees with a plain list, through cuts in writes and in reopenings" (
+  blocks: Side,
+  pages_per_block: Side,
+  timings: Timings,
+  spare: u8,
+  seed: u64,
+) {
+  geometry = Geometry { blocks, pages_per_block, page_size: 1 }
+  largest = geometry.pages() - pages_per_block
+  var flash = Flash(geometry, timings, largest - Int(spare) % largest), rng = random.new(seed)
+  plan = flash.plan()
+  var model = List<Int?>.filled(plan.capacity, none)
+  for turn in 0..4 * geometry.pages() {
+    (page, value) = (rng.below(plan.capacity), turn % 256)
+    if rng.below(4) == 0 {
+      flash.cut_power(1us * rng.below(plan.max_delay.micros() + 2))
+    }
+
+    start = flash.elapsed()
+    is_written = {
+      flash.write(page, [u8(value)])
+      true
+    } catch PowerLost(_) {
+      false
+    }
+
+    expect flash.elapsed() - start <= plan.max_delay
+    if is_written {
+      model[page] = value
+      continue
+    }
+
+    var taken = flash.take_chip()
+    while taken.is_present() {
+      reopening_start = taken.elapsed()
+      cut_after = some_cut(edit rng, plan.max_reopening)
+      flash = Flash.reopen(edit taken, plan.capacity, cut_after: cut_after) catch PowerLost(_) {
+        continue
+      }
+
+      expect flash.elapsed() - reopening_start <= plan.max_reopening
+    }
+
+    // The write that was cut short may have either value, and from now on it has to keep that one.
+    var reader = copy flash
+    reader.restart()
+    found = reader.values()
+    if found[page] == value { model[page] = value }
+    expect found == model
+  }
+
+  flash.restart()
+  expect flash.values() == model
 }

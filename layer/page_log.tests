@@ -153,3 +153,80 @@ test "on a tiny chip, the slowest possible write takes exactly the stated delay"
     expect slowest_possible_write(log) == log.plan.max_delay
   }
 }
+
+// Reopens the log's chip. If that's cut, the log that's returned is only good for its chip.
+fn PageLog.reopened(take self, cut_after: Duration?) -> PageLog {
+  var log = self
+  var taken = log.take_chip()
+  start = taken.elapsed
+  taken.restore_power(cut_after)
+  found = Survey(edit taken, log.plan.capacity)
+  log = PageLog.resume(taken, log.plan, found)
+  _ = log.catch_up() catch _ { 0s }
+  expect log.chip.elapsed - start <= log.plan.max_reopening
+  log
+}
+
+fn PageLog.addressed_values(self) -> List<u8?> {
+  var chip = copy @chip, values = List<u8?>(), buffer = [u8(0)]
+  chip.restore_power(none)
+  for page in 0..@plan.capacity {
+    values.push(none)
+    chip.read(@map.address_of(page) else continue, edit buffer)
+    values[page] = buffer[0]
+  }
+
+  values
+}
+
+// Every operation takes at least this long, so cuts that are this far apart reach all of them.
+const between_cuts = 3us
+
+// Returns each way that a write, or a reopening if the power is off, can end.
+fn PageLog.successors(self) -> List<PageLog> {
+  var found = List<PageLog>()
+  values = @addressed_values()
+  cuts = List.filled_by(@plan.max_delay / between_cuts + 2, steps => between_cuts * steps)
+  if not @chip.has_power() {
+    for cut in cuts {
+      next = (copy self).reopened(@chip.timings.read * @chip.geometry.pages() + cut)
+      expect next.addressed_values() == values
+      found.push(next)
+    }
+
+    return found
+  }
+
+  for page in 0..@plan.capacity {
+    var expected = copy values
+    value = (values[page] else 0) +% 1
+    expected[page] = value
+    for cut in cuts[1..] {
+      var next = copy self
+      next.cut_power(cut)
+      _ = next.write(page, [value]) catch _ { 0s }
+      expect next.chip.elapsed - @chip.elapsed <= @plan.max_delay
+      expect next.addressed_values() == expected
+      found.push(next)
+    }
+  }
+
+  found
+}
+
+test "on a tiny chip, no series of writes, cuts and reopenings loses a page or breaks a bound" {
+  (blocks, pages_per_block) = each((2, 1), (4, 1), (2, 5), (3, 3), (4, 2))
+  geometry = Geometry { blocks, pages_per_block, page_size: 1 }
+  timings = Timings { ..quick_erase, erase: each(4us, 9us) }
+  for capacity in 1..=geometry.pages() - pages_per_block {
+    var seen = Set<(Bool, List<Int>)>()
+    var pending: List<PageLog> = [new_log(geometry, timings, capacity)]
+    while pending.pop() is some(log) {
+      for next in take log.successors() {
+        var running = next
+        if running.chip.has_power() { running.chip.restore_power(none) }
+        if seen.add((running.chip.has_power(), running.state())) { pending.push(running) }
+      }
+    }
+  }
+}
