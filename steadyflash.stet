@@ -4,7 +4,7 @@
 pub module
 
 import ./layer/chip { micros_of_work }
-import ./layer/page_log { PageLog }
+import ./layer/page_log { PageLog, numbers_ran_out }
 import ./layer/plan
 import ./layer/survey { Survey }
 
@@ -32,7 +32,13 @@ BadRequest is Shown {
 }
 
 // A chip that has been taken from its layer. It's all that survives a cut.
-pub type Chip { nand: Nand }
+pub type Chip {
+  nand: Nand,
+  // The layer's state when the chip was taken. It's never built, and only the proofs can see it.
+  last: ProofOnly<PageLog>,
+}
+  claim if @nand.is_present() { @nand.has_same_cells(@last.chip) }
+  claim @last.is_recoverable() and has_usual_plan(@last)
 
 // The chip's clock.
 pub fn Chip.elapsed(self) -> Duration { @nand.elapsed }
@@ -42,6 +48,7 @@ pub fn Chip.is_present(self) -> Bool { @nand.is_present() }
 
 pub type Flash { log: PageLog }
   claim if @has_power() { @log.is_ready() }
+  claim @log.is_recoverable() and has_usual_plan(@log)
   claim every pub method { @log.has_same_setup(old @log) }
 
 // Makes a layer on a new, blank chip. Its pages are numbered from 0 to `capacity - 1`.
@@ -81,14 +88,73 @@ pub fn Flash.reopen(
   deadline: Duration? = none,
   cut_after: Duration? = none,
 ) -> Flash fails Refusal | OtherCapacity | PowerLost {
+  spec geometry = (old from).nand.geometry
+  spec timings = (old from).nand.timings
+  spec start = (old from).elapsed()
+
   require from.is_present()
+  claim never panics except [numbers_ran_out]
+  claim terminates
+
+  // It's refused as a new layer would be, then for another capacity, and otherwise only a cut stops
+  // it.
+  claim (fails Refusal(_)) == (not Plan(geometry, timings, capacity, deadline) succeeds)
+  claim if fails Refusal(reason) {
+    Plan(geometry, timings, capacity, deadline) fails Refusal(same)
+      and same == reason
+      and identical(from, old from)
+  }
+
+  claim if fails OtherCapacity(other) {
+    other.capacity != capacity
+      and other.capacity == (old from).written_capacity()
+      and from.nand.has_same_cells(old from.nand)
+  }
+
+  claim if succeeds { ((old from).written_capacity() else capacity) == capacity }
+  claim if fails PowerLost(_) {
+    cut_after is some(after) and after < Plan(geometry, timings, capacity, deadline).max_reopening
+  }
+
+  // However it ends, every page is as it was.
+  claim from.is_present() == fails
+  claim if succeeds {
+    every page: Int { result.contents(page) == (old from).contents(page) }
+  }
+
+  claim if fails {
+    every page: Int { from.contents(page) == (old from).contents(page) }
+  }
+
+  claim if fails { from.written_capacity() == (old from).written_capacity() }
+  claim if succeeds {
+    result.plan() == Plan(geometry, timings, capacity, deadline)
+      and result.has_chip()
+      and result.log.chip.geometry == geometry
+      and result.log.chip.timings == timings
+  }
+
+  claim from.nand.geometry == geometry and from.nand.timings == timings
+  claim if succeeds and cut_after is none { result.power_left() is none }
+
+  // It's within its bound by the clock, and by its work, in case the clock has stopped.
+  claim if Plan(geometry, timings, capacity, deadline) returns accepted {
+    start
+        <= (if succeeds { result.elapsed() } else { from.elapsed() })
+        <= start + accepted.max_reopening
+      and Nand.copy_page.calls.size
+        <= if Nand.erase called { accepted.copies_with_erase } else { accepted.copies_per_write }
+  }
+
+  claim Nand.look.calls.size <= geometry.pages() and Nand.erase.calls.size <= 1
+  claim Nand.read never called and Nand.program never called
 
   accepted = Plan(from.nand.geometry, from.nand.timings, capacity, deadline)
   from.nand.restore_power(cut_after)
   found = Survey(edit from.nand, capacity)
-  var log = PageLog.resume(from.nand.take_out(), accepted, found)
+  var log = PageLog.resume(from.nand.take_out(), accepted, found, from.last)
   _ = log.catch_up() catch cut {
-    from = Chip { nand: log.take_chip() }
+    from = Chip { last: proof_only(log), nand: log.take_chip() }
     fail cut
   }
 
@@ -118,8 +184,14 @@ pub fn Flash.cut_power(edit self, after: Duration = 0s) {
 // Cuts the power if it's still on, and hands over the chip. That can only be done once.
 pub fn Flash.take_chip(edit self) -> Chip {
   require @has_chip()
+  claim never panics
+  claim not @has_power() and result.is_present()
+  claim result.elapsed() == (old self).elapsed() and @elapsed() == (old self).elapsed()
+  claim result.nand.has_same_cells(old @log.chip)
+  claim every page: Int { result.contents(page) == (old self).contents(page) }
+  claim if result.written_capacity() is some(capacity) { capacity == @plan().capacity }
 
-  Chip { nand: @log.take_chip() }
+  Chip { last: proof_only(@log), nand: @log.take_chip() }
 }
 
 pub fn Flash.has_chip(self) -> Bool { @log.chip.is_present() }
@@ -167,7 +239,7 @@ pub fn Flash.write(edit self, page: Int, contents: [u8]) -> ignorable Duration
   spec is_begun = (old self).is_good_request(page, contents.size) and (old self).has_power()
 
   // Only a cut can stop a good request, so the chip never runs out of room or has a rule broken.
-  claim never panics
+  claim never panics except [numbers_ran_out]
   claim never allocates
   claim terminates
   claim (fails BadRequest(_)) == (not @is_good_request(page, contents.size))
@@ -189,7 +261,7 @@ pub fn Flash.write(edit self, page: Int, contents: [u8]) -> ignorable Duration
 
   // That work is one program, and no more cleaning than the plan says.
   claim Nand.program.calls.size == Int(is_begun) and Nand.erase.calls.size <= 1
-  claim Nand.read never called
+  claim Nand.read never called and Nand.look never called
   claim Nand.copy_page.calls.size
     <= if Nand.erase called { @plan().copies_with_erase } else { @plan().copies_per_write }
 
@@ -211,6 +283,19 @@ fn Flash.check_request(self, page: Int, size: Size) fails BadRequest | PowerLost
 
 // What `read` would return, for use in claims.
 pub spec fn Flash.contents(self, page: Int) -> [u8]? { @log.contents(page) }
+
+// What a reopened layer will hold.
+pub spec fn Chip.contents(self, page: Int) -> [u8]? { @last.contents(page) }
+
+// The capacity that the chip was written with, or none if it never was.
+pub spec fn Chip.written_capacity(self) -> Int? {
+  if @last.is_written() { @last.plan.capacity } else { none }
+}
+
+// Whether a log's plan is the one that its capacity always gets, which a reopening relies on.
+spec fn has_usual_plan(log: PageLog) -> Bool {
+  Plan(log.chip.geometry, log.chip.timings, log.plan.capacity) returns usual and usual == log.plan
+}
 
 // The time until a cut, if one is waiting, and 0s once it has come.
 pub spec fn Flash.power_left(self) -> Duration? { @log.chip.power_left }

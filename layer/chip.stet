@@ -24,8 +24,7 @@ pub fn Timings.copy_time(self) -> Duration { @read + @program }
 // The longest Duration, which is about 36,000 years. The chip still works once its clock is here.
 pub const clock_limit = 1us * (1 << 60)
 
-// What's kept in a page's spare bytes, which are programmed and read with it. It takes 16 of
-// the 32.
+// A page's spare bytes, which are programmed and read with it. The layer uses 16 of the 32.
 pub data Spare {
   // Which of the caller's pages this is a value of.
   page: u32,
@@ -33,7 +32,9 @@ pub data Spare {
   capacity: u32,
   // How many pages were programmed before it. Of a page's values, the latest has the highest.
   sequence: Int,
-}
+} where page < capacity and 0 <= sequence < Int.max_value()
+
+pub spec data Tally { count: Int }
 
 // What a look at a page finds.
 pub type Sight = blank | spoiled | programmed(Spare)
@@ -59,6 +60,8 @@ pub type Chip {
   spoiled: List<Bool>,
   bytes: List<u8>,
   spares: List<Spare>,
+  // How many pages have been programmed in the chip's life.
+  pub readonly programs: ProofOnly<Tally> = proof_only(Tally { count: 0 }),
 }
   claim @used.size == @geometry.blocks
   claim if @is_present() {
@@ -80,6 +83,8 @@ pub type Chip {
 pub fn Chip.new(geometry: Geometry, timings: Timings) -> Chip {
   claim result.geometry == geometry and result.timings == timings and result.elapsed == 0s
   claim result.power_left is none and every block in 0..geometry.blocks { result.is_blank(block) }
+  claim result.is_present() and result.programs.count == 0
+  claim every address in 0..geometry.pages() { result.spare_at(address) is none }
 
   Chip {
     geometry,
@@ -87,7 +92,7 @@ pub fn Chip.new(geometry: Geometry, timings: Timings) -> Chip {
     used: List.filled(geometry.blocks, u32(0)),
     spoiled: List.filled(geometry.blocks, false),
     bytes: List.filled(geometry.pages() * geometry.page_size, u8(0)),
-    spares: List.filled(geometry.pages(), Spare { page: 0, capacity: 0, sequence: 0 }),
+    spares: List.filled(geometry.pages(), Spare { page: 0, capacity: 1, sequence: 0 }),
   }
 }
 
@@ -153,8 +158,15 @@ pub fn Chip.look(edit self, address: Size) -> Sight fails PowerLost {
   claim never panics
   claim succeeds == (old self).has_power()
   claim if fails { identical(self, old self) }
+  claim if succeeds { @has_only_aged(old self, @timings.read) }
   claim if succeeds {
-    result == @sight(address) and @has_only_aged(old self, @timings.read)
+    @spare_at(address) == if result is :programmed(spare) { spare } else { none }
+  }
+
+  claim if succeeds {
+    (result is :blank)
+      == (@geometry.pages_per_block - address % @geometry.pages_per_block
+        <= @room(address / @geometry.pages_per_block))
   }
 
   @spend(@timings.read)
@@ -219,8 +231,14 @@ pub fn Chip.erase(edit self, block: Size) fails PowerLost {
     @spoiled[block] and @has_taken(old self, left.micros())
   }
 
-  claim every other in 0..@geometry.blocks {
-    other == block or (@used[other] == old @used[other] and @spoiled[other] == old @spoiled[other])
+  claim every other in 0..@geometry.blocks { other == block or @has_same_block(old self, other) }
+  claim every address in 0..@geometry.pages() {
+    @spare_at(address)
+      == if address / @geometry.pages_per_block == block and (old self).has_power() {
+        none
+      } else {
+        (old self).spare_at(address)
+      }
   }
 
   time = min(@timings.erase, @power_left else @timings.erase)
@@ -243,6 +261,7 @@ fn Chip.use_next_page(edit self, block: Size, spare: Spare) -> Size {
   address = block * @geometry.pages_per_block + @used[block]
   @used[block] += 1
   @spares[address] = spare
+  @programs = proof_only(Tally { count: @programs.count + 1 })
   address
 }
 
@@ -265,11 +284,13 @@ pub spec fn Chip.is_blank(self, block: Int) -> Bool {
   @room(block) == @geometry.pages_per_block
 }
 
-pub spec fn Chip.sight(self, address: Int) -> Sight {
-  require 0 <= address < @geometry.pages()
+// A page's spare bytes, if it's programmed.
+pub spec fn Chip.spare_at(self, address: Int) -> Spare? {
+  if 0 <= address < @geometry.pages() and @is_programmed(address) { @spares[address] } else { none }
+}
 
-  if @is_programmed(address) { return :programmed(@spares[address]) }
-  if @spoiled[address / @geometry.pages_per_block] { :spoiled } else { :blank }
+pub spec fn Chip.sequence_at(self, address: Int) -> Int {
+  if @spare_at(address) is some(spare) { spare.sequence } else { -1 }
 }
 
 spec fn page_in(bytes: [u8], size: Int, address: Int) -> [u8] {
@@ -288,7 +309,7 @@ spec fn Chip.has_kept_rules(self, before: Chip) -> Bool {
       @used[block] == 0
         or (0 <= @used[block] - before.used[block] <= 1 and not before.spoiled[block])
     })
-    and (before.has_power() or (@has_same_blocks(before) and @elapsed == before.elapsed))
+    and (before.has_power() or identical(self, Chip { ..before, power_left: @power_left }))
     and every address in 0..@geometry.pages() {
       if before.is_programmed(address) and @is_programmed(address) {
         @page_bytes(address) == before.page_bytes(address)
@@ -301,21 +322,24 @@ spec fn Chip.has_kept_rules(self, before: Chip) -> Bool {
 // clock moves on by at least the time to program a page or to erase, if that's what it did. Only an
 // erase that spoils its block can be shorter, and then the power is off.
 spec fn Chip.has_timed_its_work(self, before: Chip) -> Bool {
-  @timings == before.timings and @elapsed >= before.elapsed and every block in 0..@geometry.blocks {
-    if not @has_same_block(before, block) {
-      time = if @used[block] == 0 { @timings.erase } else { @timings.program }
-      (if @spoiled[block] { not @has_power() } else { @elapsed >= before.elapsed + time })
-        and every other in 0..@geometry.blocks { other == block or @has_same_block(before, other) }
+  @geometry == before.geometry
+    and @timings == before.timings
+    and @elapsed >= before.elapsed
+    and every block in 0..@geometry.blocks {
+      if not @has_same_block(before, block) {
+        time = if @used[block] == 0 { @timings.erase } else { @timings.program }
+        (if @spoiled[block] { not @has_power() } else { @elapsed >= before.elapsed + time })
+          and every other in 0..@geometry.blocks {
+            other == block or @has_same_block(before, other)
+          }
+      }
     }
-  }
 }
 
 spec fn Chip.has_same_block(self, before: Chip, block: Int) -> Bool {
-  @used.get(block) == before.used.get(block) and @spoiled.get(block) == before.spoiled.get(block)
-}
+  require 0 <= block < @geometry.blocks, @geometry == before.geometry
 
-spec fn Chip.has_same_blocks(self, before: Chip) -> Bool {
-  @used == before.used and @spoiled == before.spoiled
+  @used[block] == before.used[block] and @spoiled[block] == before.spoiled[block]
 }
 
 // The time for all the programs, copies and erases that a function has asked for so far.
@@ -379,11 +403,13 @@ pub spec fn Chip.has_appended(
       @used[other] == before.used[other] + Int(other == block)
     })
     and @page_bytes(address) == contents
-    and @spares[address] == spare
+    and @programs.count == before.programs.count + 1
+    and before.spare_at(address) is none
+    and @spare_at(address) == spare
     and every other in 0..@geometry.pages() {
       other == address
         or (@page_bytes(other) == before.page_bytes(other)
-          and @spares[other] == before.spares[other])
+          and @spare_at(other) == before.spare_at(other))
     }
 }
 

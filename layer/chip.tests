@@ -103,7 +103,9 @@ test "a read, program or copy that has begun is finished, and nothing begins aft
   expect chip.copy_page(source, 2, second) fails PowerLost {}
   expect chip.erase(0) fails PowerLost {}
   expect chip.look(source) fails PowerLost {}
-  expect chip == before
+  expect chip.elapsed == before.elapsed and chip.power_left == 0s
+  expect chip.used == before.used and chip.spoiled == before.spoiled
+  expect chip.bytes == before.bytes and chip.spares == before.spares
 }
 
 test "an erase that would end after the cut stops there, and spoils its block" {

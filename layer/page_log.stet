@@ -10,8 +10,8 @@
 part page_log_lemmas
 
 import ./block_queue { BlockQueue }
-import ./chip { Chip, Geometry, PowerLost, Spare, Timings, micros_of_work }
-import ./page_map { PageMap, count_finds_pages, some_block_is_sparse }
+import ./chip { Chip, Geometry, PowerLost, Spare, Tally, Timings, micros_of_work }
+import ./page_map { PageMap, addresses_decide_counts, count_finds_pages, some_block_is_sparse }
 import ./plan { Plan, keeps_up }
 import ./survey { Survey }
 
@@ -47,15 +47,26 @@ pub type PageLog {
   claim are_candidates(@candidates.items(), @map.live, @plan.max_live, @open, @victim)
   claim every page in 0..@plan.capacity {
     if @map.address_of(page) is some(address) {
-      @chip.sight(address) is :programmed(_)
+      @chip.spare_at(address) is some(spare)
+        and spare.page == page
         and if @victim != @open and @map.is_in_block(page, @victim) { @cursor <= address }
+    }
+  }
+  // The chip alone says which value of each page is the latest.
+  claim 0 <= @sequence <= @chip.programs.count
+  claim every address in 0..@chip.geometry.pages() {
+    if @chip.spare_at(address) is some(spare) {
+      spare.capacity == @plan.capacity
+        and spare.sequence < @sequence
+        and @map.address_of(spare.page) is some(latest)
+        and (latest == address or spare.sequence < @chip.sequence_at(latest))
     }
   }
 
 pub fn PageLog.new(geometry: Geometry, timings: Timings, plan: Plan) -> PageLog {
   proved require plan.suits(geometry, timings)
   claim result.plan == plan and result.chip.geometry == geometry and result.chip.timings == timings
-  claim result.is_ready()
+  claim result.is_ready() and result.chip.power_left is none and result.chip.elapsed == 0s
   claim every page in 0..plan.capacity { result.contents(page) is none }
 
   var candidates = BlockQueue.of_all(u32(geometry.blocks))
@@ -71,9 +82,23 @@ pub fn PageLog.new(geometry: Geometry, timings: Timings, plan: Plan) -> PageLog 
   }
 }
 
-// Returns the log for a chip that has just been surveyed. It takes no writes until it has caught
-// up.
-pub fn PageLog.resume(take chip: Chip, plan: Plan, take found: Survey) -> PageLog {
+// Returns the log for a chip that has just been surveyed. It has to catch up before any write.
+// `last` is the log that the cut ended, which only the proofs can see.
+pub fn PageLog.resume(
+  take chip: Chip,
+  plan: Plan,
+  take found: Survey,
+  last: ProofOnly<PageLog>,
+) -> PageLog {
+  proved require chip.has_same_cells(last.chip), last.is_recoverable()
+  proved require plan.suits(chip.geometry, chip.timings), found.describes(chip, plan.capacity)
+  proved require if plan.capacity == last.plan.capacity { plan == last.plan }
+  claim never panics
+  claim result.plan == plan and identical(result.chip, chip) and result.can_catch_up()
+  claim every page: Int { result.contents(page) == last.contents(page) }
+  claim plan.capacity == last.plan.capacity or not last.is_written()
+
+  proof survey_finds_same_pages(last, chip, found, plan.capacity)
   Survey { map, rooms, sequence } = take found
   geometry = chip.geometry
 
@@ -93,8 +118,7 @@ pub fn PageLog.resume(take chip: Chip, plan: Plan, take found: Survey) -> PageLo
   PageLog { plan, chip, map, rooms, open, victim, cursor, candidates, sequence }
 }
 
-// Puts blank blocks first, then full or spoiled ones from the emptiest, and a partly filled one
-// last.
+// Blank blocks come first, then full or spoiled ones from the emptiest, then a partly filled one.
 fn rank(geometry: Geometry, room: u32, live: u32) -> Int {
   if room == geometry.pages_per_block { -1 } else if room == 0 { live } else { Int.max_value() }
 }
@@ -127,8 +151,8 @@ pub fn PageLog.read(edit self, page: Size, edit buffer: [u8]) -> Bool fails Powe
 pub fn PageLog.write(edit self, page: Size, contents: [u8]) -> ignorable Duration fails PowerLost {
   require page < @plan.capacity, contents.size == @chip.geometry.page_size
   proved require @is_ready(), @chip.has_power()
-  claim never panics
-  claim @has_written(old self, page, contents)
+  claim never panics except [numbers_ran_out]
+  claim @has_written(old self, page, contents) and @is_recoverable()
   claim if fails { @chip.was_cut_within(old @chip, @plan.max_delay.micros()) }
   claim if succeeds { @is_ready() and result <= @plan.max_delay }
   claim if succeeds {
@@ -148,6 +172,21 @@ pub fn PageLog.write(edit self, page: Size, contents: [u8]) -> ignorable Duratio
 
 // Does the cleaning that's due after a program, and returns the time that it took.
 pub fn PageLog.catch_up(edit self) -> ignorable Duration fails PowerLost {
+  proved require @can_catch_up()
+  claim never panics except [numbers_ran_out]
+  claim @has_same_pages(old self)
+    and @is_recoverable()
+    and @chip.is_present() == (old @chip).is_present()
+  claim if fails { @chip.was_cut_within(old @chip, @cleaning_micros()) }
+  claim if succeeds { @is_ready() and 0 <= result.micros() <= @cleaning_micros() }
+  claim if succeeds {
+    result.micros() == micros_of_work(@chip.timings) and @has_taken(old self, result.micros())
+  }
+
+  claim Chip.copy_page.calls.size <= @plan.copies_per_write and Chip.erase.calls.size <= 1
+  claim if Chip.erase called { Chip.copy_page.calls.size <= @plan.copies_with_erase }
+
+  proof count_finds_pages(@map, @victim)
   cleaning = if @is_blank(@victim) { 0s } else { @clean_step() }
   if @rooms[@open] == 0 { @open_next_block() }
   cleaning
@@ -156,7 +195,7 @@ pub fn PageLog.catch_up(edit self) -> ignorable Duration fails PowerLost {
 fn PageLog.store(edit self, page: Size, contents: [u8]) fails PowerLost {
   proved require page < @plan.capacity, contents.size == @chip.geometry.page_size
   proved require @room() > 0, @chip.has_power()
-  claim never panics
+  claim never panics except [numbers_ran_out]
   claim succeeds and @has_written(old self, page, contents)
   claim @has_taken(old self, @chip.timings.program.micros()) and Chip.program.calls.size == 1
   claim @open == old @open and @victim == old @victim
@@ -197,11 +236,15 @@ fn PageLog.choose_victim(edit self) {
 
 // Does one write's share of the cleaning, and returns the time that it took.
 fn PageLog.clean_step(edit self) -> Duration fails PowerLost {
-  proved require @victim != @open, not @is_blank(@victim), @can_finish_in(@room() + 1)
-  claim never panics
+  proved require @can_catch_up(), not @is_blank(@victim)
+  claim never panics except [numbers_ran_out]
   claim @has_same_pages(old self) and @open == old @open and @victim == old @victim
   claim if fails { @chip.was_cut_within(old @chip, @cleaning_micros()) }
-  claim if succeeds { @chip.is_blank(@victim) or @can_finish_in(@room()) }
+  claim @can_catch_up()
+  claim if succeeds {
+    (@is_blank(@victim) and @map.live[@victim] == 0) or @can_finish_in(@room())
+  }
+
   claim if succeeds { 0 <= result.micros() <= @cleaning_micros() }
   claim if succeeds {
     result.micros() == micros_of_work(@chip.timings) and @has_taken(old self, result.micros())
@@ -235,11 +278,11 @@ fn PageLog.clean_step(edit self) -> Duration fails PowerLost {
 // page that was overwritten in between from getting its old value back.
 fn PageLog.copy_next_live_page(edit self) fails PowerLost {
   proved require @victim != @open, @map.live[@victim] > 0, @room() > 0
-  claim never panics
+  claim never panics except [numbers_ran_out]
   claim @has_same_pages(old self) and @open == old @open and @victim == old @victim
   claim @map.live[@victim] == old @map.live[@victim] - Int(succeeds)
   claim @room() == (old self).room() - Int(succeeds) and Chip.copy_page.calls.size == 1
-  claim succeeds == (old @chip).has_power()
+  claim succeeds == (old @chip).has_power() and @rooms[@victim] == old @rooms[@victim]
   claim @has_taken(old self, if succeeds { @chip.timings.copy_time().micros() } else { 0 })
 
   proof count_finds_pages(@map, @victim)
@@ -262,7 +305,17 @@ fn PageLog.copy_next_live_page(edit self) fails PowerLost {
 // A copy gets a new number too. Otherwise a reopening might prefer the original, and lose the
 // cleaning that had been done.
 fn PageLog.spare_for(self, page: Size) -> Spare {
+  proved require page < @plan.capacity
+
+  if @sequence == Int.max_value() { numbers_ran_out(proof_only(@chip.programs)) }
   Spare { page: u32(page), capacity: u32(@plan.capacity), sequence: @sequence }
+}
+
+// A chip is taken to see fewer than 2^62 programs in its life, so this is never called.
+pub fn numbers_ran_out(programs: ProofOnly<Tally>) -> never {
+  proved require programs.count >= 1 << 62
+
+  panic("the chip has outlived its sequence numbers")
 }
 
 fn PageLog.open_next_block(edit self) {
@@ -285,11 +338,22 @@ pub spec fn PageLog.contents(self, page: Int) -> [u8]? {
   @chip.page_bytes(try @map.address_of(page))
 }
 
+pub spec fn PageLog.is_written(self) -> Bool {
+  any page in 0..@plan.capacity { @contents(page) is not none }
+}
+
 // What holds between writes: either the open block is new, or cleaning is on schedule.
 pub spec fn PageLog.is_ready(self) -> Bool {
-  if @victim == @open { return @chip.is_blank(@open) }
-  @room() > 0 and (@chip.is_blank(@victim) or @can_finish_in(@room()))
+  if @victim == @open { @is_blank(@open) } else { @can_finish_in(@room()) }
 }
+
+// What holds wherever a cut falls.
+pub spec fn PageLog.is_recoverable(self) -> Bool {
+  if @victim == @open { @is_blank(@open) } else { @can_catch_up() }
+}
+
+// Whether cleaning is at most one step behind.
+pub spec fn PageLog.can_catch_up(self) -> Bool { @victim != @open and @can_finish_in(@room() + 1) }
 
 spec fn PageLog.room(self) -> Int { @chip.room(@open) }
 
@@ -298,7 +362,7 @@ spec fn PageLog.can_finish_in(self, room: Int) -> Bool {
 }
 
 // The most time that a write has for cleaning.
-spec fn PageLog.cleaning_micros(self) -> Int {
+pub spec fn PageLog.cleaning_micros(self) -> Int {
   @plan.max_delay.micros() - @chip.timings.program.micros()
 }
 

@@ -156,12 +156,13 @@ test "on a tiny chip, the slowest possible write takes exactly the stated delay"
 
 // Reopens the log's chip. If that's cut, the log that's returned is only good for its chip.
 fn PageLog.reopened(take self, cut_after: Duration?) -> PageLog {
+  spec last = self
   var log = self
   var taken = log.take_chip()
   start = taken.elapsed
   taken.restore_power(cut_after)
   found = Survey(edit taken, log.plan.capacity)
-  log = PageLog.resume(taken, log.plan, found)
+  log = PageLog.resume(taken, log.plan, found, proof_only(last))
   _ = log.catch_up() catch _ { 0s }
   expect log.chip.elapsed - start <= log.plan.max_reopening
   log

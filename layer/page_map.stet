@@ -112,3 +112,12 @@ pub proof fn some_block_is_sparse(map: PageMap, open: Size, max_live: Size) {
     sum_bounds(map.live.without(open), count => Int(count), max_live + 1, max_pages)
   }
 }
+
+// Maps that agree on every page have the same counts.
+pub proof fn addresses_decide_counts(map: PageMap, other: PageMap) {
+  require map.geometry == other.geometry, map.capacity() == other.capacity()
+  require every page in 0..map.capacity() { map.address_of(page) == other.address_of(page) }
+  claim map.live == other.live
+
+  prove map.addresses == other.addresses
+}
