@@ -113,6 +113,7 @@ pub fn overwrite_then_read(
   flash.write(page, contents)
   for (other, other_contents) in later {
     invariant flash.contents(page) == contents
+    invariant if (old flash).power_left() is none { flash.power_left() is none }
 
     if other != page { flash.write(other, other_contents) }
   }

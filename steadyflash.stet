@@ -96,8 +96,7 @@ pub fn Flash.reopen(
   claim never panics except [numbers_ran_out]
   claim terminates
 
-  // It's refused as a new layer would be, then for another capacity, and otherwise only a cut stops
-  // it.
+  // It's refused as a new layer would be, then for another capacity. Otherwise only a cut stops it.
   claim (fails Refusal(_)) == (not Plan(geometry, timings, capacity, deadline) succeeds)
   claim if fails Refusal(reason) {
     Plan(geometry, timings, capacity, deadline) fails Refusal(same)
@@ -140,10 +139,13 @@ pub fn Flash.reopen(
   // It's within its bound by the clock, and by its work, in case the clock has stopped.
   claim if Plan(geometry, timings, capacity, deadline) returns accepted {
     start
-        <= (if succeeds { result.elapsed() } else { from.elapsed() })
-        <= start + accepted.max_reopening
-      and Nand.copy_page.calls.size
-        <= if Nand.erase called { accepted.copies_with_erase } else { accepted.copies_per_write }
+      <= (if succeeds { result.elapsed() } else { from.elapsed() })
+      <= start + accepted.max_reopening
+  }
+
+  claim if Plan(geometry, timings, capacity, deadline) returns accepted {
+    Nand.copy_page.calls.size
+      <= if Nand.erase called { accepted.copies_with_erase } else { accepted.copies_per_write }
   }
 
   claim Nand.look.calls.size <= geometry.pages() and Nand.erase.calls.size <= 1

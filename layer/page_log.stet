@@ -96,7 +96,7 @@ pub fn PageLog.resume(
   claim never panics
   claim result.plan == plan and identical(result.chip, chip) and result.can_catch_up()
   claim every page: Int { result.contents(page) == last.contents(page) }
-  claim plan.capacity == last.plan.capacity or not last.is_written()
+  claim if last.is_written() { result.plan == last.plan }
 
   proof survey_finds_same_pages(last, chip, found, plan.capacity)
   Survey { map, rooms, sequence } = take found
@@ -104,18 +104,40 @@ pub fn PageLog.resume(
 
   // The emptiest block is at least as quick to clean as the victim that the cut interrupted. Only
   // the open block can be partly filled, and if none is, a full one can stand in for it.
-  var blocks = List.filled_by(geometry.blocks, block => block)
-  blocks.sort_by_int(block => rank(geometry, rooms[block], map.live[block]))
+  blocks = ranked_blocks(geometry, rooms, map.live)
   victim = blocks[0]
   open = blocks[blocks.size - 1]
+  prove rooms == last.rooms and map.live == last.map.live
+  proof ends_can_catch_up(last, victim, open)
 
   var candidates = BlockQueue(u32(geometry.blocks))
-  for block in blocks[1..blocks.size - 1] {
-    if map.live[block] <= plan.max_live { candidates.push(block) }
+  for at in 1..blocks.size - 1 {
+    invariant candidates.capacity() == geometry.blocks and candidates.size < at
+    invariant candidates.items().all_distinct(block => block)
+    invariant every block in candidates.items() { 0 <= block < geometry.blocks }
+    invariant every place, block in blocks {
+      candidates.items().has(block) == (0 < place < at and map.live[block] <= plan.max_live)
+    }
+
+    if map.live[blocks[at]] <= plan.max_live { candidates.push(blocks[at]) }
   }
 
   cursor = victim * geometry.pages_per_block
   PageLog { plan, chip, map, rooms, open, victim, cursor, candidates, sequence }
+}
+
+fn ranked_blocks(geometry: Geometry, rooms: [u32], live: [u32]) -> List<Int> {
+  proved require rooms.size == geometry.blocks, live.size == geometry.blocks
+  claim never panics
+  claim result.size == geometry.blocks and result.all_distinct(block => block)
+  claim every block in result { 0 <= block < geometry.blocks }
+  claim every block in 0..geometry.blocks { result.has(block) }
+  claim are_ends(geometry, rooms, live, result[0], result[result.size - 1])
+
+  var blocks = List<Int>.filled_by(geometry.blocks, block => block)
+  prove every block in 0..geometry.blocks { blocks[block] == block and blocks.has(block) }
+  blocks.sort_by_int(block => rank(geometry, rooms[block], live[block]))
+  blocks
 }
 
 // Blank blocks come first, then full or spoiled ones from the emptiest, then a partly filled one.
@@ -260,6 +282,7 @@ fn PageLog.clean_step(edit self) -> Duration fails PowerLost {
     invariant @map.live[@victim] == remaining - copied and @room() == (old self).room() - copied
     invariant @has_taken(old self, copied * copy_micros) and Chip.copy_page.calls.size == copied
 
+    proof mul_monotonic(copied + 1, @plan.copies_per_write, copy_micros)
     @copy_next_live_page()
   }
 

@@ -21,9 +21,9 @@ proof fn queue_has_room(log: PageLog) {
 // A survey finds the map that the log had when its power was cut.
 proof fn survey_finds_same_pages(last: PageLog, chip: Chip, found: Survey, capacity: Int) {
   require chip.has_same_cells(last.chip), found.describes(chip, capacity)
+  claim found.map.live == last.map.live
   claim if capacity == last.plan.capacity {
-    found.map.live == last.map.live
-      and every page in 0..capacity { found.map.address_of(page) == last.map.address_of(page) }
+    every page in 0..capacity { found.map.address_of(page) == last.map.address_of(page) }
   } else {
     (every page in 0..capacity { found.map.address_of(page) is none })
       and (every page in 0..last.plan.capacity { last.map.address_of(page) is none })
@@ -37,8 +37,44 @@ proof fn survey_finds_same_pages(last: PageLog, chip: Chip, found: Survey, capac
   if capacity == last.plan.capacity {
     addresses_decide_counts(found.map, last.map)
   } else {
-    prove every block in 0..chip.geometry.blocks { found.map.live[block] == 0 } by {
+    prove every block in 0..chip.geometry.blocks {
+      found.map.live[block] == 0 and last.map.live[block] == 0
+    } by {
       count_finds_pages(found.map, block)
+      count_finds_pages(last.map, block)
     }
+  }
+}
+
+// Whether no block ranks below the first of these, or above the last.
+spec fn are_ends(geometry: Geometry, rooms: [u32], live: [u32], first: Int, last: Int) -> Bool {
+  rooms.size == live.size
+    and 0 <= first < live.size
+    and 0 <= last < live.size
+    and every block in 0..live.size {
+      rank(geometry, rooms[first], live[first])
+        <= rank(geometry, rooms[block], live[block])
+        <= rank(geometry, rooms[last], live[last])
+    }
+}
+
+// The blocks that a reopening chooses are as good as those that the cut interrupted.
+proof fn ends_can_catch_up(last: PageLog, victim: Size, open: Size) {
+  spec plan = last.plan
+  spec live = last.map.live
+
+  require last.is_recoverable(), are_ends(last.chip.geometry, last.rooms, live, victim, open)
+
+  claim live[victim] <= plan.max_live
+  claim keeps_up(last.rooms[open] + 1, live[victim], plan.copies_per_write, plan.copies_with_erase)
+  claim every block, room in last.rooms { block == open or room == 0 or last.is_blank(block) }
+
+  if last.is_blank(victim) {
+    count_finds_pages(last.map, victim)
+    prove live[victim] == 0
+  } else {
+    prove not last.is_blank(last.open) and not last.is_blank(last.victim)
+    prove last.rooms[last.victim] == 0 and live[victim] <= live[last.victim]
+    prove last.rooms[open] == last.room()
   }
 }
