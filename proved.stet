@@ -1,6 +1,6 @@
 // Laws about several calls. This file is only here for its proofs, and users can't import it.
 
-import ./steadyflash { Capacity, Flash, Geometry, Plan, Refusal, Timings }
+import ./steadyflash { Capacity, Flash, Geometry, Plan, PowerLost, Refusal, Timings }
 
 fn refusal(
   geometry: Geometry,
@@ -118,5 +118,38 @@ pub fn overwrite_then_read(
     if other != page { flash.write(other, other_contents) }
   }
 
+  flash.read(page)
+}
+
+// Wherever a cut falls in a write, and however many reopenings are cut after it, the chip reopens.
+// A page then has its old value or the one just written, and the latter if the write succeeded.
+pub fn cut_then_read(
+  edit flash: Flash,
+  written: Int,
+  contents: [u8],
+  cut_after: Duration,
+  reopening_cuts: [Duration],
+  page: Int,
+) -> List<u8>? {
+  require flash.has_chip(), 0 <= page < flash.plan().capacity
+  claim succeeds
+    and (result == (old flash).contents(page) or (page == written and result == contents))
+  claim if page == written and Flash.write returned _ { succeeds and result == contents }
+
+  capacity = flash.plan().capacity
+  flash.cut_power(cut_after)
+  _ = flash.write(written, contents) catch _ {}
+
+  var chip = flash.take_chip()
+  spec taken = chip
+  for cut in reopening_cuts {
+    invariant chip.is_present() and chip.contents(page) == taken.contents(page)
+    invariant chip.accepts(capacity)
+
+    flash = Flash.reopen(edit chip, capacity, cut_after: cut) catch PowerLost(_) { continue }
+    chip = flash.take_chip()
+  }
+
+  flash = Flash.reopen(edit chip, capacity)
   flash.read(page)
 }

@@ -50,6 +50,7 @@ pub type Flash { log: PageLog }
   claim if @has_power() { @log.is_ready() }
   claim @log.is_recoverable() and has_usual_plan(@log)
   claim every pub method { @log.has_same_setup(old @log) }
+  claim every pub method except [take_chip] { @has_chip() == (old self).has_chip() }
 
 // Makes a layer on a new, blank chip. Its pages are numbered from 0 to `capacity - 1`.
 pub fn Flash.new(
@@ -191,7 +192,7 @@ pub fn Flash.take_chip(edit self) -> Chip {
   claim result.elapsed() == (old self).elapsed() and @elapsed() == (old self).elapsed()
   claim result.nand.has_same_cells(old @log.chip)
   claim every page: Int { result.contents(page) == (old self).contents(page) }
-  claim if result.written_capacity() is some(capacity) { capacity == @plan().capacity }
+  claim result.accepts(@plan().capacity)
 
   Chip { last: proof_only(@log), nand: @log.take_chip() }
 }
@@ -292,6 +293,12 @@ pub spec fn Chip.contents(self, page: Int) -> [u8]? { @last.contents(page) }
 // The capacity that the chip was written with, or none if it never was.
 pub spec fn Chip.written_capacity(self) -> Int? {
   if @last.is_written() { @last.plan.capacity } else { none }
+}
+
+// Whether a reopening with this capacity, and no deadline, won't be refused.
+pub spec fn Chip.accepts(self, capacity: Capacity) -> Bool {
+  Plan(@nand.geometry, @nand.timings, capacity) succeeds
+    and (@written_capacity() else capacity) == capacity
 }
 
 // Whether a log's plan is the one that its capacity always gets, which a reopening relies on.

@@ -351,7 +351,12 @@ fn PageLog.open_next_block(edit self) {
   @open = @victim
 }
 
-fn PageLog.is_blank(self, block: Size) -> Bool { @rooms[block] == @chip.geometry.pages_per_block }
+fn PageLog.is_blank(self, block: Size) -> Bool {
+  proved require block < @rooms.size
+  claim never panics
+
+  @rooms[block] == @chip.geometry.pages_per_block
+}
 
 // The claims above are written in terms of these definitions, which are never compiled.
 
