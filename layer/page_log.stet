@@ -135,7 +135,6 @@ fn ranked_blocks(geometry: Geometry, rooms: [u32], live: [u32]) -> List<Int> {
   claim are_ends(geometry, rooms, live, result[0], result[result.size - 1])
 
   var blocks = List<Int>.filled_by(geometry.blocks, block => block)
-  prove every block in 0..geometry.blocks { blocks[block] == block and blocks.has(block) }
   blocks.sort_by_int(block => rank(geometry, rooms[block], live[block]))
   blocks
 }

@@ -60,6 +60,8 @@ fn largest_capacity(geometry: Geometry, timings: Timings, deadline: Duration?) -
 
   // This is the largest `v` with `v <= (pages - v - 1) * copies_per_write + copies_with_erase`.
   max_live = ((pages - 1) * copies_per_write + copies_with_erase) / (copies_per_write + 1)
+
+  // The lemma shows why that quotient is the limit.
   proof live_limit(pages, copies_per_write, copies_with_erase, 0)
   (geometry.blocks - 1) * (max_live + 1)
 }

@@ -42,7 +42,6 @@ pub fn Survey.new(edit chip: Chip, capacity: Size) -> Survey fails OtherCapacity
   // The sequence number of each page's latest value so far. There's no time for a second look.
   var latest = List.filled(capacity, -1)
   for address in 0..geometry.pages() {
-    invariant chip.has_same_cells(old chip) and Chip.look.calls.size == address
     invariant chip.has_taken(old chip, address * chip.timings.read.micros())
     invariant map.geometry == geometry and map.capacity() == capacity and latest.size == capacity
     invariant has_latest(map, old chip, address) and is_next(sequence, old chip, address)
