@@ -27,4 +27,4 @@
 - The chip does one thing at a time, and an erase can't be suspended. So no delay is shorter than one program and one erase.
 - A copy costs one read and one program.
 - A cut after a negative time is a cut now. Asking for a cut once the power is off doesn't bring it back.
-- A cut comes after the time that was asked for even if the chip's clock has stopped.
+- Another capacity is found out by reading. So that refusal takes time on the chip's clock, and a cut that comes before it's found is reported as lost power.

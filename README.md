@@ -1,5 +1,5 @@
 # steadyflash
-A flash layer whose writes have a guaranteed delay, on a simulated NAND chip.
+A flash layer whose writes have a guaranteed delay, on a simulated NAND chip. After a power cut, it finds every page again in a guaranteed time.
 
 Flash has to copy a block's live pages elsewhere before it can erase the block. Doing that all at once stalls a write, so this package gives each write a small share. From the chip and the capacity that you ask for, it works out how large that share has to be, and so the longest that any write can take.
 
@@ -25,18 +25,50 @@ fn main() {
 | Call | What it does |
 |-|-|
 | `Flash(geometry, timings, capacity, deadline)` | Makes a layer of `capacity` pages on a blank chip. The deadline is optional. |
-| `Plan(geometry, timings, capacity, deadline)` | Works out `max_delay` and `copies_per_write` without making a chip. |
+| `Plan(geometry, timings, capacity, deadline)` | Works out `max_delay`, `max_reopening` and `copies_per_write` without making a chip. |
 | `flash.plan()` | Returns the layer's plan. |
 | `flash.write(page, contents)` | Writes a whole page, and returns the simulated time that it took. |
 | `flash.read(page)` | Returns the page, or none if it was never written. |
 | `flash.read_into(page, edit buffer)` | Does the same without allocating, and returns whether there was a page. |
 | `flash.elapsed()` | Returns the chip's clock. |
 
-The first two fail with `:too_little_spare(largest)`, which holds the largest capacity that works, or with `:deadline_too_short(shortest)` if none does. Reads and writes fail with `:no_such_page` or `:wrong_size`.
+The first two fail with `:too_little_spare(largest)`, which holds the largest capacity that works, or with `:deadline_too_short(shortest)` if none does. Reads and writes fail with `:no_such_page` or `:wrong_size`, or else with `PowerLost` after a cut.
 
 A chip has at least two blocks, fewer than 2^32 pages and at most 2^48 bytes, and all of it is held in memory. Each timing is from 1us to a minute, and a capacity is at least 1. A value outside those ranges panics where it's made.
 
-demo/main.stet is a rain gauge that asks for too much, and settles for what the refusal offers. Run it with `stet run demo/main.stet`.
+demo/main.stet is a rain gauge that asks for too much, settles for what the refusal offers, and lives through a power cut. Run it with `stet run demo/main.stet`.
+
+## Cutting the power, and reopening
+```stet
+import local/steadyflash { Flash, Geometry, PowerLost, Timings }
+
+fn main() {
+  geometry = Geometry { blocks: 3, pages_per_block: 4, page_size: 4 }
+  timings = Timings { read: 25us, program: 200us, erase: 2ms }
+  var flash = Flash(geometry, timings, 6)
+  flash.cut_power(after: 200us)
+  flash.write(0, "rain")
+  _ = flash.write(0, "hail") catch PowerLost(_) { Console.print("The power went") }
+
+  var chip = flash.take_chip()
+  flash = Flash.reopen(edit chip, 6)
+  Console.print("Reopening took at most {flash.plan().max_reopening}")  // 2.5ms
+  Console.print("The page is still there: {flash.read(0) == "rain".bytes}")  // true
+}
+```
+
+| Call | What it does |
+|-|-|
+| `flash.cut_power(after)` | Cuts the power after that much more simulated time, or now if you leave it out. It replaces a cut that's still waiting. |
+| `flash.take_chip()` | Cuts the power if it's still on, and returns the chip. |
+| `chip.elapsed()` | Returns the chip's clock. |
+| `Flash.reopen(edit chip, capacity, deadline, cut_after)` | Makes a layer with the chip's pages, and the plan that a new one would have. The last two are optional. |
+
+No chip operation begins at or after a cut. A read, program or copy that has begun is finished, so **half-programmed pages aren't simulated**. An erase stops at the cut, and spoils its block until it's erased again in full. A call that finishes all its work succeeds. One that's cut short fails with `PowerLost`, as does every later read or write on that layer. A write that fails that way may still have stored its page.
+
+A reopening is first refused as a new layer would be, and then with `OtherCapacity { capacity }` if the chip was written with another. It fails with `PowerLost` if `cut_after` cuts it short. If it finishes first, that cut is still waiting in the new layer. After any failure you still have the chip, and can try again.
+
+A reopening that succeeds moves the chip into the new layer. Reopening it again without taking it back panics, and so does taking a layer's chip twice. `chip.is_present()` and `flash.has_chip()` say where it is.
 
 ## How the delay is derived
 Take `B` blocks of `P` pages, and a capacity of `C`. Just after the first write to a new block, the other blocks hold at most `C - 1` live pages, so one of them has at most `v = (C - 1) / (B - 1)`. Copying those into the new block leaves room for `P - v` writes, and they share the `v` copies and the erase as evenly as the timings allow. The delay is one program plus the largest share.
@@ -53,33 +85,46 @@ On the chip above:
 | 65,472 | 99.9% | 63 | 16.375 ms |
 | 65,473 | | | refused |
 
-In real time, a random write to that chip at 80% full took 260 to 390 ns, cleaning included (bench/main.stet).
+In real time, a random write to that chip at 80% full took about 370 ns, cleaning included (bench/main.stet).
+
+## How the reopening bound is derived
+Each page's spare bytes hold its number, the capacity and a sequence number, in 16 of the 32 that it may have. So one look at each page of the chip finds every page's latest value. A cut leaves cleaning at most one write's share behind, and the reopening does that share. `max_reopening` is one read for each page, plus `max_delay`. On the chip above at a capacity of 58,000, that's 1,640.6 ms.
+
+Taking and reopening a chip doesn't copy its pages' bytes. It does need about 40 more bytes of memory for each page, until the old layer and the emptied chip are dropped.
 
 ## What's proved
-These hold for every chip, every accepted capacity and every order of calls, if there's memory for the chip.
+These hold for every chip, every accepted capacity and every order of calls, if there's memory for the chip and it sees fewer than 2^62 programs in its life. They hold for a reopened layer as for a new one, from its first write.
 - No write takes longer in simulated time than `max_delay`, which is within your deadline if you gave one.
-- A write is one program, at most `copies_per_write` copies and at most one erase. The time that it returns is exactly the sum of those, so it's never less than one program.
-- A write of a whole page within the capacity always finishes and succeeds. It never runs out of room, breaks a rule of the chip or allocates. Any other write fails and changes nothing.
+- A write is one program, at most `copies_per_write` copies and at most one erase. If it succeeds, the time that it returns is exactly the sum of those, so it's never less than one program.
+- A write of a whole page within the capacity always finishes, and succeeds unless the power is off or a cut is due in less than `max_delay`. It never runs out of room, breaks a rule of the chip or allocates. Any other write fails and changes nothing, as does any read or write once the power is off.
 - A read returns what was last written to the page. Cleaning never loses a page, or revives the old value of one that was overwritten midway.
 - A read takes exactly one chip read, or no time if the page was never written. It changes nothing but the clock, so it does no cleaning. A refused read changes nothing at all.
-- A read or write that fails names what's really wrong: your page if that's outside the capacity, or your buffer's size if that isn't a page's.
+- A read or write that fails names what's really wrong: your page if that's outside the capacity, or your buffer's size if that isn't a page's. It only blames the power if both are good.
+- A write that's cut short leaves its page whole, with its old or new contents, and changes no other.
+- Taking the chip and reopening it changes no page, however many reopenings are refused or cut on the way. So no page is lost or made up, no older value comes back, and a later cut doesn't change what a reopening found.
+- No reopening takes longer in simulated time than `max_reopening`, which is one read for each page of the chip plus `max_delay`.
+- A reopening is refused just as a new layer would be. It's otherwise only refused if the chip was written with another capacity, which it names, and it never succeeds on such a chip. A refusal programs and erases nothing.
+- A reopening that isn't refused succeeds, with a new layer's plan, unless you ask for a cut in less than `max_reopening`.
 - The capacity that a refusal names is accepted, as is every smaller one, and no larger one is. With no deadline, that's all but one block.
 - The deadline that a refusal names is the shortest that's accepted, which is one program and one erase. With it, or any longer one, a single page is accepted. With any shorter one, no capacity is.
 - A deadline never changes the plan. It refuses a plan if its delay is longer, and for no other reason.
 - No other choice of copies per write gives a shorter delay by the derivation above, or would have fitted a refused capacity.
-- In any operation of the chip, a block is either erased whole or gains at most its next page, and a page that stays programmed keeps its bytes.
-- No operation of the chip programs or erases for free. Each changes at most one block, and takes at least the time for that change.
-- Making a layer doesn't panic.
-- When a block has to be chosen for cleaning, the queue has one, and the one at the front is empty enough.
+- In any operation of the chip, a block is either erased whole or gains at most its next page, and a page that stays programmed keeps its bytes and spare bytes. A spoiled block has no pages and gains none, and no block changes without power.
+- No operation of the chip programs or erases for free. Each changes at most one block, and takes at least the time for that change, unless it's an erase that the cut spoils.
+- Making a layer doesn't panic, and nor does taking or reopening a chip that's there.
+- When a write has to choose a block for cleaning, the queue has one, and the one at the front is empty enough.
 
 ## Where the proofs stop
-- They're about the simulated chip. Power cuts, wear and bad blocks aren't simulated.
+- They're about the simulated chip. Half-programmed pages, wear and bad blocks aren't simulated.
 - Only the chip's work counts as simulated time. Nothing is proved about real time. A write that copies may look through a whole block's entries in memory to find a live page, so its real time can grow with the pages in a block.
-- The chip's clock stops after about 36,000 simulated years. From then on reads and writes add nothing to `elapsed()`. All else still holds, and a write still returns its own time.
+- The chip's clock stops after about 36,000 simulated years. From then on nothing adds to `elapsed()`. All else still holds: a write still returns its own time, and a cut still comes when it's due.
+- No claim says that a reopening learns only by reading. That rests on the chip's contents being private to layer/chip.stet.
 - The ranges of a geometry, a timing and a capacity are checked at run time, where your code makes them.
 - A chip that's too large for the machine's memory isn't refused. The program runs out of memory.
 
 ## What's only tested
-- Choosing that block takes constant time, and so does keeping the queue. test/constant_time.py counts the instructions in every write of a few workloads, and fails if the slowest has even one more with 512 blocks than with 16, or with 128 pages in a block than with 4 when there's nothing to copy. It counts a development build. It needs valgrind, and is skipped without it. Real time does grow once the tables outgrow the cache: the benchmark times a write of tiny pages at about 35 ns with 64 or 4,096 blocks, and 175 ns with 262,144.
+- A write's choice of a block to clean takes constant time, and so does keeping the queue. test/constant_time.py counts the instructions in every write of a few workloads, and fails if the slowest has even one more with 512 blocks than with 16, or with 128 pages in a block than with 4 when there's nothing to copy. It counts a development build. It needs valgrind, and is skipped without it. Real time does grow once the tables outgrow the cache: the benchmark times a write of tiny pages at about 35 ns with 64 blocks, 45 ns with 4,096 and 250 ns with 262,144.
 - The delay isn't padded. On tiny chips, trying every write in every reachable state finds one that takes exactly `max_delay`.
+- Where a cut is due within a write's or a reopening's bound, the call succeeds if it finishes all its work first. The tests try cuts on each side of that line.
+- A reopening's cut comes when you asked, and is still waiting if the reopening finishes first.
 - The wording of the failures, and the demo.
