@@ -24,7 +24,7 @@ pub fn Timings.copy_time(self) -> Duration { @read + @program }
 // The longest Duration, which is about 36,000 years. The chip still works once its clock is here.
 pub const clock_limit = 1us * (1 << 60)
 
-// A page's spare bytes, which are programmed and read with it. The layer uses 16 of the 32.
+// A page's spare bytes, which are programmed and read with it. The layer uses 17 of the 32.
 pub data Spare {
   // Which of the caller's pages this is a value of.
   page: u32,
@@ -32,6 +32,8 @@ pub data Spare {
   capacity: u32,
   // How many pages were programmed before it. Of a page's values, the latest has the highest.
   sequence: Int,
+  // Whether this is a tombstone, which says that the page was discarded and has no contents.
+  is_tombstone: Bool = false,
 } where page < capacity and 0 <= sequence < Int.max_value()
 
 pub spec data Tally { count: Int }
@@ -175,9 +177,11 @@ pub fn Chip.look(edit self, address: Size) -> Sight fails PowerLost {
 }
 
 // Programs the next page of a block, and returns its address. There's no way to name another page,
-// so none can be programmed twice or out of order.
-pub fn Chip.program(edit self, block: Size, contents: [u8], spare: Spare) -> Size fails PowerLost {
-  require block < @geometry.blocks, not @is_full(block), contents.size == @geometry.page_size
+// so none can be programmed twice or out of order. With no contents, it programs only the spare
+// bytes, which takes just as long and still uses up the page.
+pub fn Chip.program(edit self, block: Size, contents: [u8]?, spare: Spare) -> Size fails PowerLost {
+  require block < @geometry.blocks, not @is_full(block)
+  require if contents is some(bytes) { bytes.size == @geometry.page_size }
   claim never panics
   claim succeeds == (old self).has_power()
   claim if fails { identical(self, old self) }
@@ -187,7 +191,7 @@ pub fn Chip.program(edit self, block: Size, contents: [u8], spare: Spare) -> Siz
   @spend(@timings.program)
   address = @use_next_page(block, spare)
   start = address * @geometry.page_size
-  @bytes[start..start + contents.size].copy_from(contents)
+  if contents is some(bytes) { @bytes[start..start + bytes.size].copy_from(bytes) }
   proof other_pages_are_kept(old @bytes, @bytes, @geometry, address)
   address
 }
@@ -382,14 +386,14 @@ pub spec fn Chip.has_only_aged(self, before: Chip, time: Duration) -> Bool {
   @has_same_cells(before) and @has_taken(before, time.micros())
 }
 
-// Whether a block has gained one page, at this address and with these contents, and no other page
-// has changed.
+// Whether a block has gained one page, at this address and with any contents that are given, and
+// no other page has changed.
 pub spec fn Chip.has_appended(
   self,
   before: Chip,
   block: Size,
   address: Size,
-  contents: [u8],
+  contents: [u8]?,
   spare: Spare,
 ) -> Bool {
   @geometry == before.geometry
@@ -402,7 +406,7 @@ pub spec fn Chip.has_appended(
     and (every other in 0..@geometry.blocks {
       @used[other] == before.used[other] + Int(other == block)
     })
-    and @page_bytes(address) == contents
+    and (contents is none or @page_bytes(address) == contents)
     and @programs.count == before.programs.count + 1
     and before.spare_at(address) is none
     and @spare_at(address) == spare

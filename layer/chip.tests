@@ -66,6 +66,14 @@ test "a page's spare bytes are programmed with it, and a look takes one read wha
   expect chip.look(source) == :blank
 }
 
+test "programming only the spare bytes takes a whole page, and a whole program's time" {
+  var chip = small_chip()
+  tombstone = Spare { ..first, is_tombstone: true }
+  expect chip.program(1, none, tombstone) == 2 and chip.elapsed == 200us
+  expect chip.program(1, "rain", second) == 3 and chip.is_full(1)
+  expect chip.look(2) == :programmed(tombstone)
+}
+
 test "the clock stops at its limit, and the chip goes on working" {
   var chip = small_chip()
   chip.elapsed = clock_limit - 1us
