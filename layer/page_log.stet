@@ -6,6 +6,10 @@
 //
 // A cut can leave the cleaning one step behind, and no more, since a copy that's made is never
 // lost. So a reopening catches up by taking one step.
+//
+// A discard is a write of a tombstone. That stays live, and is copied like any other value, until
+// its page is written again. An older value may still be on the chip, and without the tombstone a
+// reopening would bring it back.
 
 part page_log_lemmas
 
@@ -21,6 +25,8 @@ pub type PageLog {
   map: PageMap,
   // How many more pages each block can take. The chip could only tell us by reading them.
   rooms: List<u32>,
+  // Whether each programmed address holds a tombstone, so that a read needn't ask the chip.
+  tombstones: List<Bool>,
   // The block that writes and copies go to.
   open: Size,
   // The block to open next. It's chosen after the first write to `open`, and equals it until then.
@@ -35,7 +41,7 @@ pub type PageLog {
 }
   claim @plan.suits(@chip.geometry, @chip.timings)
   claim @map.geometry == @chip.geometry and @map.capacity() == @plan.capacity
-  claim @rooms.size == @chip.geometry.blocks
+  claim @rooms.size == @chip.geometry.blocks and @tombstones.size == @chip.geometry.pages()
   claim every block, room in @rooms { room == @chip.room(block) }
   claim every block, room in @rooms {
     block == @open or room == 0 or room == @chip.geometry.pages_per_block
@@ -57,6 +63,7 @@ pub type PageLog {
   claim every address in 0..@chip.geometry.pages() {
     if @chip.spare_at(address) is some(spare) {
       spare.capacity == @plan.capacity
+        and spare.is_tombstone == @tombstones[address]
         and spare.sequence < @sequence
         and @map.address_of(spare.page) is some(latest)
         and (latest == address or spare.sequence < @chip.sequence_at(latest))
@@ -76,6 +83,7 @@ pub fn PageLog.new(geometry: Geometry, timings: Timings, plan: Plan) -> PageLog 
     chip: Chip(geometry, timings),
     map: PageMap(geometry, plan.capacity),
     rooms: List.filled(geometry.blocks, u32(geometry.pages_per_block)),
+    tombstones: List.filled(geometry.pages(), false),
     open,
     victim: open,
     candidates,
@@ -99,7 +107,7 @@ pub fn PageLog.resume(
   claim if last.is_written() { result.plan == last.plan }
 
   proof survey_finds_same_pages(last, chip, found, plan.capacity)
-  Survey { map, rooms, sequence } = take found
+  Survey { map, rooms, tombstones, sequence } = take found
   geometry = chip.geometry
 
   // The emptiest block is at least as quick to clean as the victim that the cut interrupted. Only
@@ -123,7 +131,7 @@ pub fn PageLog.resume(
   }
 
   cursor = victim * geometry.pages_per_block
-  PageLog { plan, chip, map, rooms, open, victim, cursor, candidates, sequence }
+  PageLog { plan, chip, map, rooms, tombstones, open, victim, cursor, candidates, sequence }
 }
 
 fn ranked_blocks(geometry: Geometry, rooms: [u32], live: [u32]) -> List<Int> {
@@ -148,7 +156,16 @@ pub fn PageLog.cut_power(edit self, after: Duration) { @chip.cut_power(after) }
 
 pub fn PageLog.take_chip(edit self) -> Chip { @chip.take_out() }
 
-// Returns false if the page has never been written.
+// Returns none if the page was never written, or has been discarded.
+pub fn PageLog.address_of_contents(self, page: Size) -> Size? {
+  proved require page < @plan.capacity
+  claim never panics
+
+  address = try @map.address_of(page)
+  if @tombstones[address] { none } else { address }
+}
+
+// Returns false if the page holds nothing.
 pub fn PageLog.read(edit self, page: Size, edit buffer: [u8]) -> Bool fails PowerLost {
   require page < @plan.capacity, buffer.size == @chip.geometry.page_size
   proved require @is_ready(), @chip.has_power()
@@ -163,14 +180,16 @@ pub fn PageLog.read(edit self, page: Size, edit buffer: [u8]) -> Bool fails Powe
   claim @is_ready() and @has_same_pages(old self)
   claim succeeds and @has_only_aged(old self, if result { @chip.timings.read } else { 0s })
 
-  address = @map.address_of(page) else return false
+  address = @address_of_contents(page) else return false
   @chip.read(address, edit buffer)
   true
 }
 
-// Returns the time that it took. That's added up here, since the chip's clock may have stopped.
-pub fn PageLog.write(edit self, page: Size, contents: [u8]) -> ignorable Duration fails PowerLost {
-  require page < @plan.capacity, contents.size == @chip.geometry.page_size
+// Writes a page, or a tombstone if there are no contents. Returns the time that it took. That's
+// added up here, since the chip's clock may have stopped.
+pub fn PageLog.write(edit self, page: Size, contents: [u8]?) -> ignorable Duration fails PowerLost {
+  require page < @plan.capacity
+  require if contents is some(bytes) { bytes.size == @chip.geometry.page_size }
   proved require @is_ready(), @chip.has_power()
   claim never panics except [numbers_ran_out]
   claim @has_written(old self, page, contents) and @is_recoverable()
@@ -213,9 +232,9 @@ pub fn PageLog.catch_up(edit self) -> ignorable Duration fails PowerLost {
   cleaning
 }
 
-fn PageLog.store(edit self, page: Size, contents: [u8]) fails PowerLost {
-  proved require page < @plan.capacity, contents.size == @chip.geometry.page_size
-  proved require @room() > 0, @chip.has_power()
+fn PageLog.store(edit self, page: Size, contents: [u8]?) fails PowerLost {
+  proved require page < @plan.capacity, @room() > 0, @chip.has_power()
+  proved require if contents is some(bytes) { bytes.size == @chip.geometry.page_size }
   claim never panics except [numbers_ran_out]
   claim succeeds and @has_written(old self, page, contents)
   claim @has_taken(old self, @chip.timings.program.micros()) and Chip.program.calls.size == 1
@@ -227,7 +246,9 @@ fn PageLog.store(edit self, page: Size, contents: [u8]) fails PowerLost {
   }
 
   proof queue_has_room(self)
-  address = @chip.program(@open, contents, @spare_for(page))
+  spare = @spare_for(page, is_tombstone: contents is none)
+  address = @chip.program(@open, contents, spare)
+  @tombstones[address] = spare.is_tombstone
   @sequence += 1
   @rooms[@open] -= 1
   previous = @map.place(page, address) else return
@@ -316,7 +337,10 @@ fn PageLog.copy_next_live_page(edit self) fails PowerLost {
       continue
     }
 
-    _ = @map.place(page, @chip.copy_page(@cursor, @open, @spare_for(page)))
+    spare = @spare_for(page, is_tombstone: @tombstones[@cursor])
+    address = @chip.copy_page(@cursor, @open, spare)
+    _ = @map.place(page, address)
+    @tombstones[address] = spare.is_tombstone
     @sequence += 1
     @rooms[@open] -= 1
     @cursor += 1
@@ -326,11 +350,11 @@ fn PageLog.copy_next_live_page(edit self) fails PowerLost {
 
 // A copy gets a new number too. Otherwise a reopening might prefer the original, and lose the
 // cleaning that had been done.
-fn PageLog.spare_for(self, page: Size) -> Spare {
+fn PageLog.spare_for(self, page: Size, is_tombstone: Bool) -> Spare {
   proved require page < @plan.capacity
 
   if @sequence == Int.max_value() { numbers_ran_out(proof_only(@chip.programs)) }
-  Spare { page: u32(page), capacity: u32(@plan.capacity), sequence: @sequence }
+  Spare { page: u32(page), capacity: u32(@plan.capacity), sequence: @sequence, is_tombstone }
 }
 
 // A chip is taken to see fewer than 2^62 programs in its life, so this is never called.
@@ -362,11 +386,14 @@ fn PageLog.is_blank(self, block: Size) -> Bool {
 // The bytes that the chip holds for one of the caller's pages.
 pub spec fn PageLog.contents(self, page: Int) -> [u8]? {
   if not 0 <= page < @map.capacity() { return none }
-  @chip.page_bytes(try @map.address_of(page))
+  address = try @map.address_of(page)
+  if @chip.spare_at(address) is some(spare) and spare.is_tombstone { return none }
+  @chip.page_bytes(address)
 }
 
+// Whether any page was ever written, even if it has been discarded since.
 pub spec fn PageLog.is_written(self) -> Bool {
-  any page in 0..@plan.capacity { @contents(page) is not none }
+  any page in 0..@plan.capacity { @map.address_of(page) is not none }
 }
 
 // What holds between writes: either the open block is new, or cleaning is on schedule.
@@ -413,7 +440,7 @@ pub spec fn PageLog.has_same_pages(self, before: PageLog) -> Bool {
     and every page in 0..@plan.capacity { @contents(page) == before.contents(page) }
 }
 
-pub spec fn PageLog.has_written(self, before: PageLog, page: Int, contents: [u8]) -> Bool {
+pub spec fn PageLog.has_written(self, before: PageLog, page: Int, contents: [u8]?) -> Bool {
   @has_same_setup(before) and @contents(page) == contents and every other in 0..@plan.capacity {
     other == page or @contents(other) == before.contents(other)
   }

@@ -43,6 +43,24 @@ test "overwriting a page midway through cleaning doesn't revive its old value" {
   }
 }
 
+test "a tombstone hides its page, however often it's copied, until the page is written again" {
+  var log = new_log(Geometry { ..small, blocks: 2, pages_per_block: 2 }, quick_erase, 2)
+  var buffer = [u8(9); 4]
+  log.write(0, "rain")
+  log.write(1, "hail")
+  log.write(1, none)
+  for _ in 0..each(0..4) { log.write(0, "snow") }
+  if each(false, true) { log = log.reopened(none) }
+
+  start = log.chip.elapsed
+  expect not log.read(1, edit buffer) and buffer == [9; 4] and log.chip.elapsed == start
+  log.write(1, "mist")
+  for _ in 0..4 {
+    expect log.contents_of(1) == "mist".bytes
+    log.write(0, "snow")
+  }
+}
+
 test "writes and copies are numbered in one sequence, beside their page and the capacity" {
   var log = new_log(Geometry { ..small, blocks: 2, pages_per_block: 2 }, quick_erase, 2)
   for page in [0, 1, 0] { log.write(page, "rain") }

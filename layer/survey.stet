@@ -14,6 +14,8 @@ pub data Survey {
   map: PageMap,
   // How many more pages each block can take.
   rooms: List<u32>,
+  // Whether each address holds a tombstone.
+  tombstones: List<Bool>,
   // One more than the highest sequence number on the chip.
   sequence: Int,
 }
@@ -38,6 +40,7 @@ pub fn Survey.new(edit chip: Chip, capacity: Size) -> Survey fails OtherCapacity
 
   geometry = chip.geometry
   var map = PageMap(geometry, capacity), rooms = List.filled(geometry.blocks, u32(0)), sequence = 0
+  var tombstones = List.filled(geometry.pages(), false)
 
   // The sequence number of each page's latest value so far. There's no time for a second look.
   var latest = List.filled(capacity, -1)
@@ -45,6 +48,7 @@ pub fn Survey.new(edit chip: Chip, capacity: Size) -> Survey fails OtherCapacity
     invariant chip.has_taken(old chip, address * chip.timings.read.micros())
     invariant map.geometry == geometry and map.capacity() == capacity and latest.size == capacity
     invariant has_latest(map, old chip, address) and is_next(sequence, old chip, address)
+    invariant has_tombstones(tombstones, old chip, address)
     invariant every page in 0..capacity {
       latest[page]
         == if map.address_of(page) is some(found) { (old chip).sequence_at(found) } else { -1 }
@@ -71,6 +75,7 @@ pub fn Survey.new(edit chip: Chip, capacity: Size) -> Survey fails OtherCapacity
       :programmed(spare) => {
         if spare.capacity != capacity { fail OtherCapacity { capacity: spare.capacity } }
         sequence = max(sequence, spare.sequence + 1)
+        tombstones[address] = spare.is_tombstone
         if spare.sequence > latest[spare.page] {
           latest[spare.page] = spare.sequence
           _ = map.place(spare.page, address)
@@ -79,7 +84,7 @@ pub fn Survey.new(edit chip: Chip, capacity: Size) -> Survey fails OtherCapacity
     }
   }
 
-  Survey { map, rooms, sequence }
+  Survey { map, rooms, tombstones, sequence }
 }
 
 // The claims above are written in terms of these definitions, which are never compiled.
@@ -89,6 +94,7 @@ pub spec fn Survey.describes(self, chip: Chip, capacity: Int) -> Bool {
     and @map.capacity() == capacity
     and has_latest(@map, chip, chip.geometry.pages())
     and is_next(@sequence, chip, chip.geometry.pages())
+    and has_tombstones(@tombstones, chip, chip.geometry.pages())
     and @rooms.size == chip.geometry.blocks
     and every block, room in @rooms { room == chip.room(block) }
 }
@@ -107,6 +113,13 @@ spec fn has_latest(map: PageMap, chip: Chip, end: Int) -> Bool {
           and spare.sequence <= chip.sequence_at(latest)
       }
     }
+}
+
+// Whether a list says which of the programmed pages before this address are tombstones.
+spec fn has_tombstones(tombstones: [Bool], chip: Chip, end: Int) -> Bool {
+  tombstones.size == chip.geometry.pages() and every address in 0..end {
+    if chip.spare_at(address) is some(spare) { tombstones[address] == spare.is_tombstone }
+  }
 }
 
 // Whether this is the lowest sequence number that's above all of those before this address.

@@ -28,6 +28,16 @@ test "it finds each page's latest value and each block's room, in one read for e
   expect used.elapsed - start == 25us * 12
 }
 
+test "a tombstone can be a page's latest value, or be replaced like any other" {
+  var used = used_chip()
+  _ = used.program(2, none, Spare { page: 0, capacity: 3, sequence: 10, is_tombstone: true })
+  _ = used.program(2, none, Spare { page: 1, capacity: 3, sequence: 11, is_tombstone: true })
+  used.put(3, page: 1, sequence: 12)
+  found = Survey(edit used, 3)
+  expect [0, 1, 2].map(page => found.map.address_of(page)) == [7, 9, none]
+  expect found.tombstones == List.filled_by(12, address => address is 7 | 8)
+}
+
 test "it refuses a chip that was written with another capacity" {
   var used = used_chip()
   expect Survey(edit used, each(1, 2, 4)) fails OtherCapacity { capacity: 3 }
