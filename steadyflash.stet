@@ -199,7 +199,7 @@ pub fn Flash.take_chip(edit self) -> Chip {
 
 pub fn Flash.has_chip(self) -> Bool { @log.chip.is_present() }
 
-// Returns what was last written to a page, or none if nothing has been.
+// Returns what was last written to a page, or none if nothing has been or it was discarded since.
 pub fn Flash.read(edit self, page: Int) -> List<u8>? fails BadRequest | PowerLost {
   claim never panics
   claim terminates
@@ -214,8 +214,8 @@ pub fn Flash.read(edit self, page: Int) -> List<u8>? fails BadRequest | PowerLos
   if @read_into(page, edit contents) { contents } else { none }
 }
 
-// Like `read`, without allocating. If nothing has been written to the page, it returns false and
-// leaves the buffer alone.
+// Like `read`, without allocating. If the page holds nothing, it returns false and leaves the
+// buffer alone.
 pub fn Flash.read_into(edit self, page: Int, edit buffer: [u8]) -> Bool
     fails BadRequest | PowerLost {
   claim never panics
@@ -278,6 +278,47 @@ pub fn Flash.write(edit self, page: Int, contents: [u8]) -> ignorable Duration
   @log.write(page, contents)
 }
 
+// Empties a page, which then reads as if it was never written, even after a cut. Returns the
+// simulated time that it took, at most `plan().max_delay`, and 0s if the page held nothing.
+pub fn Flash.discard(edit self, page: Int) -> ignorable Duration fails BadRequest | PowerLost {
+  spec is_allowed = 0 <= page < (old self).plan().capacity and (old self).has_power()
+  spec is_begun = is_allowed and (old self).contents(page) is not none
+
+  // Only a cut can stop a good request, so the chip never runs out of room or has a rule broken.
+  claim never panics except [numbers_ran_out]
+  claim never allocates
+  claim terminates
+  claim (fails BadRequest(_)) == (not 0 <= page < @plan().capacity)
+  claim if fails BadRequest(reason) { reason == :no_such_page(page) }
+  claim if not is_allowed { fails }
+  claim if is_allowed and not is_begun { succeeds and result == 0s }
+  claim if not is_begun { identical(self, old self) }
+  claim if is_begun and fails {
+    @log.chip.was_cut_within(old @log.chip, @plan().max_delay.micros())
+  }
+
+  claim if succeeds { @log.chip.has_taken(old @log.chip, result.micros()) }
+  claim if succeeds {
+    @elapsed() == (old self).elapsed() + result and result <= @plan().max_delay
+  }
+
+  // The time that it returns is all of the chip's work, which is no more than a write's.
+  claim if succeeds { result.micros() == micros_of_work(@log.chip.timings) }
+  claim Nand.program.calls.size == Int(is_begun) and Nand.erase.calls.size <= 1
+  claim Nand.read never called and Nand.look never called
+  claim Nand.copy_page.calls.size
+    <= if Nand.erase called { @plan().copies_with_erase } else { @plan().copies_per_write }
+
+  claim if is_allowed { @contents(page) is none }
+  claim every other: Int {
+    other == page or @contents(other) == (old self).contents(other)
+  }
+
+  @check_request(page, @page_size())
+  if @log.address_of_contents(page) is none { return 0s }
+  @log.write(page, none)
+}
+
 fn Flash.check_request(self, page: Int, size: Size) fails BadRequest | PowerLost {
   if not 0 <= page < @log.plan.capacity { fail :no_such_page(page) }
   if size != @page_size() { fail :wrong_size(size) }
@@ -323,7 +364,7 @@ pub spec fn Flash.is_true_reason(self, reason: BadRequest, page: Int, size: Int)
   }
 }
 
-// Whether one chip read has gone by, or no time if the page was never written, and nothing but the
+// Whether one chip read has gone by, or no time if the page holds nothing, and nothing but the
 // clock has changed. That leaves no room for any cleaning.
 pub spec fn Flash.has_only_read(self, before: Flash, page: Int) -> Bool {
   time = if before.contents(page) is none { 0s } else { @log.chip.timings.read }
