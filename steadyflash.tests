@@ -366,6 +366,59 @@ test "a full chip keeps its delay through writes and discards" {
   expect flash.values() == [none, 228, 229, 230, 231, 232, none, none]
 }
 
+test "a discard lives through cuts, whether or not the old value is still on the chip" {
+  var flash = after_eight_writes()
+  flash.discard(4)
+  for _ in 0..each(0..12) { flash.write(0, [7]) }
+  for _ in 0..2 {
+    flash.restart()
+    start = flash.elapsed()
+    expect flash.read(4) is none and flash.discard(4) == 0s and flash.elapsed() == start
+    expect flash.values() == [7, 8, 3, 4, none, 6]
+  }
+
+  flash.write(4, [0])
+  flash.restart()
+  expect flash.values() == [7, 8, 3, 4, 0, 6]
+}
+
+test "a discard that's cut short fails, and has still emptied its page" {
+  var flash = after_eight_writes()
+  flash.cut_power(each(1us, 200us, 425us))
+  expect flash.discard(4) fails PowerLost {}
+  expect flash.discard(4) fails PowerLost {}
+  flash.restart()
+  expect flash.values() == [7, 8, 3, 4, none, 6]
+}
+
+test "a discard succeeds if its last copy begins before the cut" {
+  var flash = after_eight_writes()
+  flash.cut_power(426us)
+  expect flash.discard(4) == 650us
+}
+
+test "a discard returns its own time once the clock has stopped" {
+  var flash = after_eight_writes()
+  page_log.set_clock(edit flash.log, chip.clock_limit)
+  expect flash.discard(4) == 650us and flash.elapsed() == chip.clock_limit
+}
+
+test "a chip keeps its capacity once every page is discarded, but a discard doesn't give it one" {
+  var flash = Flash(tiny, typical, 6)
+  flash.discard(0)
+  var taken = flash.take_chip()
+  flash = Flash.reopen(edit taken, 8)
+  for _ in 0..each(1, 20) {
+    flash.write(0, [1])
+    flash.discard(0)
+  }
+
+  taken = flash.take_chip()
+  expect Flash.reopen(edit taken, 6) fails OtherCapacity { capacity: 8 }
+  flash = Flash.reopen(edit taken, 8)
+  expect flash.values() == [none; 8]
+}
+
 type Side = Int where 2 <= it <= 12
 
 // Half the time there's no cut. Otherwise it comes at any time up to just after the limit.
@@ -373,7 +426,7 @@ fn some_cut(edit rng: random.Rng, limit: Duration) -> Duration? {
   if rng.below(2) == 0 { none } else { 1us * rng.below(limit.micros() + 2) }
 }
 
-test "any chip agrees with a plain list, through cuts in writes and in reopenings" (
+test "any chip agrees with a plain list, through cuts in writes, discards and reopenings" (
   blocks: Side,
   pages_per_block: Side,
   timings: Timings,
@@ -385,22 +438,26 @@ test "any chip agrees with a plain list, through cuts in writes and in reopening
   var flash = Flash(geometry, timings, largest - Int(spare) % largest), rng = random.new(seed)
   plan = flash.plan()
   var model = List<Int?>.filled(plan.capacity, none)
+  percent_discarded = each(0, 40)
   for turn in 0..4 * geometry.pages() {
-    (page, value) = (rng.below(plan.capacity), turn % 256)
+    page = rng.below(plan.capacity)
+    value: Int? = if rng.below(100) < percent_discarded { none } else { turn % 256 }
     if rng.below(4) == 0 {
       flash.cut_power(1us * rng.below(plan.max_delay.micros() + 2))
     }
 
     start = flash.elapsed()
-    is_written = {
-      flash.write(page, [u8(value)])
+    is_done = {
+      delay = if value is some(byte) { flash.write(page, [u8(byte)]) } else { flash.discard(page) }
+      expect delay == flash.elapsed() - start
+      expect (delay == 0s) == (value is none and model[page] is none)
       true
     } catch PowerLost(_) {
       false
     }
 
     expect flash.elapsed() - start <= plan.max_delay
-    if is_written {
+    if is_done {
       model[page] = value
       continue
     }
@@ -416,7 +473,7 @@ test "any chip agrees with a plain list, through cuts in writes and in reopening
       expect flash.elapsed() - reopening_start <= plan.max_reopening
     }
 
-    // The write that was cut short may have either value, and from now on it has to keep that one.
+    // The call that was cut short may leave either value, and from now on the page has to keep it.
     var reader = copy flash
     reader.restart()
     found = reader.values()

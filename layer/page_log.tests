@@ -141,7 +141,9 @@ fn PageLog.state(self) -> List<Int> {
   for room in @rooms { state.push(room) }
 
   // Pages are interchangeable, so it doesn't matter which one is at a live address.
-  for address in 0..@chip.geometry.pages() { state.push(Int(@map.page_at(address) is none)) }
+  for address in 0..@chip.geometry.pages() {
+    state.push(if @map.page_at(address) is none { -1 } else { Int(@tombstones[address]) })
+  }
 
   var waiting = copy @candidates
   while waiting.size > 0 { state.push(waiting.pop()) }
@@ -191,7 +193,7 @@ fn PageLog.addressed_values(self) -> List<u8?> {
   chip.restore_power(none)
   for page in 0..@plan.capacity {
     values.push(none)
-    chip.read(@map.address_of(page) else continue, edit buffer)
+    chip.read(@address_of_contents(page) else continue, edit buffer)
     values[page] = buffer[0]
   }
 
@@ -201,8 +203,8 @@ fn PageLog.addressed_values(self) -> List<u8?> {
 // Every operation takes at least this long, so cuts that are this far apart reach all of them.
 const between_cuts = 3us
 
-// Returns each way that a write, or a reopening if the power is off, can end.
-fn PageLog.successors(self) -> List<PageLog> {
+// Returns each way that a write or a discard, or a reopening if the power is off, can end.
+fn PageLog.successors(self, has_discards: Bool) -> List<PageLog> {
   var found = List<PageLog>()
   values = @addressed_values()
   cuts = List.filled_by(@plan.max_delay / between_cuts + 2, steps => between_cuts * steps)
@@ -217,35 +219,53 @@ fn PageLog.successors(self) -> List<PageLog> {
   }
 
   for page in 0..@plan.capacity {
-    var expected = copy values
-    value = (values[page] else 0) +% 1
-    expected[page] = value
-    for cut in cuts[1..] {
-      var next = copy self
-      next.cut_power(cut)
-      _ = next.write(page, [value]) catch _ { 0s }
-      expect next.chip.elapsed - @chip.elapsed <= @plan.max_delay
-      expect next.addressed_values() == expected
-      found.push(next)
+    var choices: List<u8?> = [(values[page] else 0) +% 1]
+    if has_discards and values[page] is not none { choices.push(none) }
+    for value in choices {
+      var expected = copy values
+      expected[page] = value
+      for cut in cuts[1..] {
+        var next = copy self
+        next.cut_power(cut)
+        _ = {
+          if value is some(byte) { next.write(page, [byte]) } else { next.write(page, none) }
+        } catch _ {
+          0s
+        }
+
+        expect next.chip.elapsed - @chip.elapsed <= @plan.max_delay
+        expect next.addressed_values() == expected
+        found.push(next)
+      }
     }
   }
 
   found
 }
 
-test "on a tiny chip, no series of writes, cuts and reopenings loses a page or breaks a bound" {
-  (blocks, pages_per_block) = each((2, 1), (4, 1), (2, 5), (3, 3), (4, 2))
+fn try_every_series(blocks: Size, pages_per_block: Size, erase: Duration, has_discards: Bool) {
   geometry = Geometry { blocks, pages_per_block, page_size: 1 }
-  timings = Timings { ..quick_erase, erase: each(4us, 9us) }
+  timings = Timings { ..quick_erase, erase }
   for capacity in 1..=geometry.pages() - pages_per_block {
     var seen = Set<(Bool, List<Int>)>()
     var pending: List<PageLog> = [new_log(geometry, timings, capacity)]
     while pending.pop() is some(log) {
-      for next in take log.successors() {
+      for next in take log.successors(has_discards) {
         var running = next
         if running.chip.has_power() { running.chip.restore_power(none) }
         if seen.add((running.chip.has_power(), running.state())) { pending.push(running) }
       }
     }
   }
+}
+
+test "on a tiny chip, no series of writes, cuts and reopenings loses a page or breaks a bound" {
+  (blocks, pages_per_block) = each((2, 1), (4, 1), (2, 5), (3, 3), (4, 2))
+  try_every_series(blocks, pages_per_block, each(4us, 9us), has_discards: false)
+}
+
+// Each live page may now be a tombstone or not, so there are far more states for a chip's size.
+test "nor does one with discards, or bring a discarded page back" {
+  (blocks, pages_per_block) = each((2, 1), (4, 1), (2, 4), (3, 2))
+  try_every_series(blocks, pages_per_block, each(4us, 9us), has_discards: true)
 }
