@@ -121,6 +121,35 @@ pub fn overwrite_then_read(
   flash.read(page)
 }
 
+// A discarded page stays empty through any writes and discards of other pages, and then through a
+// cut and a reopening. With no cut waiting, none of those calls can fail.
+pub fn is_empty_after_discard(edit flash: Flash, page: Int, later: [(Int, List<u8>?)]) -> Bool {
+  require flash.has_chip()
+  claim if succeeds { result }
+  claim if (old flash).power_left() is none
+      and 0 <= page < (old flash).plan().capacity
+      and every next in later {
+        0 <= next.0 < (old flash).plan().capacity
+          and if next.1 is some(contents) { fits(old flash, next.0, contents) }
+      } {
+    succeeds
+  }
+
+  flash.discard(page)
+  for (other, change) in later {
+    invariant flash.has_chip() and flash.contents(page) is none
+    invariant if (old flash).power_left() is none { flash.power_left() is none }
+
+    if other == page { continue }
+    if change is some(contents) { flash.write(other, contents) } else { flash.discard(other) }
+  }
+
+  capacity = flash.plan().capacity
+  var chip = flash.take_chip()
+  flash = Flash.reopen(edit chip, capacity)
+  flash.read(page) is none
+}
+
 // Wherever a cut falls in a write, and however many reopenings are cut after it, the chip reopens.
 // A page then has its old value or the one just written, and the latter if the write succeeded.
 pub fn cut_then_read(

@@ -156,6 +156,7 @@ pub fn Flash.reopen(
   from.nand.restore_power(cut_after)
   found = Survey(edit from.nand, capacity)
   var log = PageLog.resume(from.nand.take_out(), accepted, found, from.last)
+  prove if cut_after is none { log.chip.power_left is none }
   _ = log.catch_up() catch cut {
     from = Chip { last: proof_only(log), nand: log.take_chip() }
     fail cut

@@ -104,6 +104,7 @@ pub fn PageLog.resume(
   claim never panics
   claim result.plan == plan and identical(result.chip, chip) and result.can_catch_up()
   claim every page: Int { result.contents(page) == last.contents(page) }
+  claim result.is_written() == last.is_written()
   claim if last.is_written() { result.plan == last.plan }
 
   proof survey_finds_same_pages(last, chip, found, plan.capacity)
@@ -437,6 +438,7 @@ pub spec fn PageLog.has_only_aged(self, before: PageLog, time: Duration) -> Bool
 
 pub spec fn PageLog.has_same_pages(self, before: PageLog) -> Bool {
   @has_same_setup(before)
+    and @is_written() == before.is_written()
     and every page in 0..@plan.capacity { @contents(page) == before.contents(page) }
 }
 
