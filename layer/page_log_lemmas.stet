@@ -72,8 +72,6 @@ proof fn ends_can_catch_up(last: PageLog, victim: Size, open: Size) {
   if last.is_blank(victim) {
     count_finds_pages(last.map, victim)
   } else {
-    prove not last.is_blank(last.open) and not last.is_blank(last.victim)
-
     // No block is blank, so the old victim is among those that are ranked by their live pages.
     prove last.rooms[last.victim] == 0 and live[victim] <= live[last.victim]
 
