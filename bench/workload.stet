@@ -5,7 +5,8 @@ import steadyflash { Flash, Geometry, Timings }
 
 const timings = Timings { read: 25us, program: 200us, erase: 2ms }
 
-type Order = in_order | scattered
+// The last of these is scattered too, and discards each page just after it's written.
+type Order = in_order | scattered | discarding
 
 data BadArguments {}
 
@@ -26,5 +27,6 @@ fn main() {
     // Every page is written once first, so that the chip is as full as its capacity allows.
     page = if turn < pages or order is :in_order { turn % pages } else { rng.below(pages) }
     flash.write(page, "x")
+    if order is :discarding { flash.discard(page) }
   }
 }

@@ -1,5 +1,5 @@
 #!/usr/bin/env python3
-"""Checks that the slowest write runs no more instructions on a large chip than on a small one.
+"""Checks that the slowest write or discard runs no more instructions on a larger chip.
 
 Callgrind counts each write by itself, so the result doesn't depend on the machine's load, and a
 search that's only made now and then can't hide in an average. Whole writes are counted, so it
@@ -17,8 +17,8 @@ from pathlib import Path
 WRITES = 8192
 
 
-def slowest_write(program, blocks, pages_per_block, capacity, order):
-    """Returns the most instructions that any one write ran."""
+def slowest_call(program, call, blocks, pages_per_block, capacity, order):
+    """Returns the most instructions that any one call of Flash.write or Flash.discard ran."""
     report = program.with_name("callgrind.out")
     subprocess.run(
         [
@@ -26,8 +26,8 @@ def slowest_write(program, blocks, pages_per_block, capacity, order):
             "--quiet",
             "--tool=callgrind",
             # Callgrind loses one of these two options if their patterns are spelled alike.
-            "--toggle-collect=*.Flash.write#*",
-            "--dump-after=steadyflash.Flash.write#*",
+            f"--toggle-collect=*.Flash.{call}#*",
+            f"--dump-after=steadyflash.Flash.{call}#*",
             "--combine-dumps=yes",
             f"--callgrind-out-file={report}",
             program,
@@ -40,22 +40,26 @@ def slowest_write(program, blocks, pages_per_block, capacity, order):
 
     counts = [total for total in totals if total > 0]
     if len(counts) != WRITES:
-        sys.exit(f"callgrind counted {len(counts)} writes, and not {WRITES}")
+        sys.exit(f"callgrind counted {len(counts)} {call}s, and not {WRITES}")
     return max(counts)
 
 
 def comparisons(program):
-    """Yields a description, and the slowest write on a small chip and on a large one."""
+    """Yields a description, and the slowest call on a small chip and on a large one."""
     # With the same share of live pages for each block, both chips make the same number of copies.
-    for share in [1, 3, 4]:
-        small, large = (
-            slowest_write(program, blocks, 4, (blocks - 1) * share, "scattered")
-            for blocks in [16, 512]
-        )
-        yield f"16 or 512 blocks, {share}/4 full", small, large
+    # On a full chip, every discard has to choose a block.
+    for call, order, shares in [("write", "scattered", [1, 3, 4]), ("discard", "discarding", [4])]:
+        for share in shares:
+            small, large = (
+                slowest_call(program, call, blocks, 4, (blocks - 1) * share, order)
+                for blocks in [16, 512]
+            )
+            yield f"{call}s on 16 or 512 blocks, {share}/4 full", small, large
 
     # Larger blocks take more copies, and a longer look for each. Writing in order leaves none.
-    small, large = (slowest_write(program, 16, pages, 4 * pages, "in_order") for pages in [4, 128])
+    small, large = (
+        slowest_call(program, "write", 16, pages, 4 * pages, "in_order") for pages in [4, 128]
+    )
     yield "blocks of 4 or 128 pages, with no copies", small, large
 
 
@@ -73,7 +77,7 @@ def main():
             print(f"{description}: {small} or {large} instructions")
             has_grown |= large > small
 
-    return "a write does more work on a larger chip" if has_grown else 0
+    return "a call does more work on a larger chip" if has_grown else 0
 
 
 if __name__ == "__main__":
