@@ -1,5 +1,5 @@
 # steadyflash
-A flash layer whose writes have a guaranteed delay, on a simulated NAND chip. After a power cut, it finds every page again in a guaranteed time.
+A flash layer whose writes and discards have a guaranteed delay, on a simulated NAND chip. After a power cut, it finds every page again in a guaranteed time.
 
 Flash has to copy a block's live pages elsewhere before it can erase the block. Doing that all at once stalls a write, so this package gives each write a small share. From the chip and the capacity that you ask for, it works out how large that share has to be, and so the longest that any write can take.
 
@@ -19,6 +19,10 @@ fn main() {
   delay = flash.write(7, reading)
   Console.print("That one took {delay}")  // 0.2ms
   Console.print("It reads back: {flash.read(7) == reading}")  // true
+
+  cost = flash.discard(7)
+  Console.print("Discarding it took {cost}")  // 0.2ms
+  Console.print("Now it's empty: {flash.read(7) is none}")  // true
 }
 ```
 
@@ -28,15 +32,21 @@ fn main() {
 | `Plan(geometry, timings, capacity, deadline)` | Works out `max_delay`, `max_reopening` and `copies_per_write` without making a chip. |
 | `flash.plan()` | Returns the layer's plan. |
 | `flash.write(page, contents)` | Writes a whole page, and returns the simulated time that it took. |
-| `flash.read(page)` | Returns the page, or none if it was never written. |
+| `flash.discard(page)` | Empties a page, and returns the simulated time that it took. |
+| `flash.read(page)` | Returns the page, or none if it was never written or has been discarded. |
 | `flash.read_into(page, edit buffer)` | Does the same without allocating, and returns whether there was a page. |
 | `flash.elapsed()` | Returns the chip's clock. |
 
-The first two fail with `:too_little_spare(largest)`, which holds the largest capacity that works, or with `:deadline_too_short(shortest)` if none does. Reads and writes fail with `:no_such_page` or `:wrong_size`, or else with `PowerLost` after a cut.
+The first two fail with `:too_little_spare(largest)`, which holds the largest capacity that works, or with `:deadline_too_short(shortest)` if none does. Reads and writes fail with `:no_such_page` or `:wrong_size`, or else with `PowerLost` after a cut. So does a discard, which has no size to get wrong.
 
 A chip has at least two blocks, fewer than 2^32 pages and at most 2^48 bytes, and all of it is held in memory. Each timing is from 1us to a minute, and a capacity is at least 1. A value outside those ranges panics where it's made.
 
 demo/main.stet is a rain gauge that asks for too much, settles for what the refusal offers, and lives through a power cut. Run it with `stet run demo/main.stet`.
+
+## What a discard costs
+A discard costs what a write does: one program and a share of the cleaning, in at most `max_delay`. If the page holds nothing already, it takes no time and changes nothing. A discarded page reads as one that was never written, in no time, until you write it again.
+
+The program is of a *tombstone*, a page on the chip that says that yours was discarded. Without it, a reopening could find the old value and bring it back. Cleaning copies a tombstone like any live page until you write that page again, so discarding gives no extra capacity and doesn't make later writes quicker. It isn't a secure erase either: the old bytes stay on the chip until their block is cleaned.
 
 ## Cutting the power, and reopening
 ```stet
@@ -64,7 +74,7 @@ fn main() {
 | `chip.elapsed()` | Returns the chip's clock. |
 | `Flash.reopen(edit chip, capacity, deadline, cut_after)` | Makes a layer with the chip's pages, and the plan that a new one would have. The last two are optional. |
 
-No chip operation begins at or after a cut. A read, program or copy that has begun is finished, so **half-programmed pages aren't simulated**. An erase stops at the cut, and spoils its block until it's erased again in full. A call that finishes all its work succeeds. One that's cut short fails with `PowerLost`, as does every later read or write on that layer. A write that fails that way may still have stored its page.
+No chip operation begins at or after a cut. A read, program or copy that has begun is finished, so **half-programmed pages aren't simulated**. An erase stops at the cut, and spoils its block until it's erased again in full. A call that finishes all its work succeeds. One that's cut short fails with `PowerLost`, as does every later read, write or discard on that layer. A write that fails that way may still have stored its page, and a discard may still have emptied it.
 
 A reopening is first refused as a new layer would be, and then with `OtherCapacity { capacity }` if the chip was written with another. It fails with `PowerLost` if `cut_after` cuts it short. If it finishes first, that cut is still waiting in the new layer. After any failure you still have the chip, and can try again.
 
@@ -88,19 +98,22 @@ On the chip above:
 In real time, a random write to that chip at 80% full took about 370 ns, cleaning included (bench/main.stet).
 
 ## How the reopening bound is derived
-Each page's spare bytes hold its number, the capacity and a sequence number, in 16 of the 32 that it may have. So one look at each page of the chip finds every page's latest value. A cut leaves cleaning at most one write's share behind, and the reopening does that share. `max_reopening` is one read for each page, plus `max_delay`. On the chip above at a capacity of 58,000, that's 1,640.6 ms.
+Each page's spare bytes hold its number, the capacity, a sequence number and whether it's a tombstone, in 17 of the 32 that it may have. So one look at each page of the chip finds every page's latest value. A cut leaves cleaning at most one write's share behind, and the reopening does that share. `max_reopening` is one read for each page, plus `max_delay`. On the chip above at a capacity of 58,000, that's 1,640.6 ms.
 
 Taking and reopening a chip doesn't copy its pages' bytes. It does need about 40 more bytes of memory for each page, until the old layer and the emptied chip are dropped.
 
 ## What's proved
 These hold for every chip, every accepted capacity and every order of calls, if there's memory for the chip and it sees fewer than 2^62 programs in its life. They hold for a reopened layer as for a new one, from its first write.
-- No write takes longer in simulated time than `max_delay`, which is within your deadline if you gave one.
+- No write or discard takes longer in simulated time than `max_delay`, which is within your deadline if you gave one.
 - A write is one program, at most `copies_per_write` copies and at most one erase. If it succeeds, the time that it returns is exactly the sum of those, so it's never less than one program.
 - A write of a whole page within the capacity always finishes, and succeeds unless the power is off or a cut is due in less than `max_delay`. It never runs out of room, breaks a rule of the chip or allocates. Any other write fails and changes nothing, as does any read or write once the power is off.
-- A read returns what was last written to the page. Cleaning never loses a page, or revives the old value of one that was overwritten midway.
-- A read takes exactly one chip read, or no time if the page was never written. It changes nothing but the clock, so it does no cleaning. A refused read changes nothing at all.
+- A discard of a page that holds something is one program, with no more cleaning than a write may do. If it succeeds, the time that it returns is exactly that work. It always finishes, never runs out of room or allocates, and succeeds unless the power is off or a cut is due in less than `max_delay`.
+- A discard of a page that holds nothing succeeds, takes no time and changes nothing. But any discard fails, and changes nothing, if its page is outside the capacity or else if the power is off, and it says which.
+- A discarded page reads as never written until it's written again, through any other writes, discards, cuts and reopenings. Discarding it changes no other page.
+- A read returns what was last written to the page, unless it has been discarded since. Cleaning never loses a page, or revives the old value of one that was overwritten midway.
+- A read takes exactly one chip read, or no time if the page holds nothing. It changes nothing but the clock, so it does no cleaning. A refused read changes nothing at all.
 - A read or write that fails names what's really wrong: your page if that's outside the capacity, or your buffer's size if that isn't a page's. It only blames the power if both are good.
-- A write that's cut short leaves its page whole, with its old or new contents, and changes no other.
+- A write or discard that's cut short leaves its page whole, as it was or as you asked, and changes no other.
 - Taking the chip and reopening it changes no page, however many reopenings are refused or cut on the way. So no page is lost or made up, no older value comes back, and a later cut doesn't change what a reopening found.
 - No reopening takes longer in simulated time than `max_reopening`, which is one read for each page of the chip plus `max_delay`.
 - A reopening is refused just as a new layer would be. It's otherwise only refused if the chip was written with another capacity, which it names, and it never succeeds on such a chip. A refusal programs and erases nothing.
@@ -112,19 +125,20 @@ These hold for every chip, every accepted capacity and every order of calls, if 
 - In any operation of the chip, a block is either erased whole or gains at most its next page, and a page that stays programmed keeps its bytes and spare bytes. A spoiled block has no pages and gains none, and no block changes without power.
 - No operation of the chip programs or erases for free. Each changes at most one block, and takes at least the time for that change, unless it's an erase that the cut spoils.
 - Making a layer doesn't panic, and nor does taking or reopening a chip that's there.
-- When a write has to choose a block for cleaning, the queue has one, and the one at the front is empty enough.
+- When a write or discard has to choose a block for cleaning, the queue has one, and the one at the front is empty enough.
 
 ## Where the proofs stop
 - They're about the simulated chip. Half-programmed pages, wear and bad blocks aren't simulated.
 - Only the chip's work counts as simulated time. Nothing is proved about real time. A write that copies may look through a whole block's entries in memory to find a live page, so its real time can grow with the pages in a block.
-- The chip's clock stops after about 36,000 simulated years. From then on nothing adds to `elapsed()`. All else still holds: a write still returns its own time, and a cut still comes when it's due.
+- The chip's clock stops after about 36,000 simulated years. From then on nothing adds to `elapsed()`. All else still holds: a write or discard still returns its own time, and a cut still comes when it's due.
 - No claim says that a reopening learns only by reading. That rests on the chip's contents being private to layer/chip.stet.
 - The ranges of a geometry, a timing and a capacity are checked at run time, where your code makes them.
 - A chip that's too large for the machine's memory isn't refused. The program runs out of memory.
 
 ## What's only tested
-- A write's choice of a block to clean takes constant time, and so does keeping the queue. test/constant_time.py counts the instructions in every write of a few workloads, and fails if the slowest has even one more with 512 blocks than with 16, or with 128 pages in a block than with 4 when there's nothing to copy. It counts a development build. It needs valgrind, and is skipped without it. Real time does grow once the tables outgrow the cache: the benchmark times a write of tiny pages at about 35 ns with 64 blocks, 45 ns with 4,096 and 250 ns with 262,144.
+- A write's choice of a block to clean takes constant time, and so does keeping the queue. test/constant_time.py counts the instructions in every write of a few workloads, and fails if the slowest has even one more with 512 blocks than with 16, or with 128 pages in a block than with 4 when there's nothing to copy. It makes the first of those comparisons for discards too, on a full chip. It counts a development build. It needs valgrind, and is skipped without it. Real time does grow once the tables outgrow the cache: the benchmark times a write of tiny pages at about 35 ns with 64 blocks, 45 ns with 4,096 and 250 ns with 262,144.
 - The delay isn't padded. On tiny chips, trying every write in every reachable state finds one that takes exactly `max_delay`.
-- Where a cut is due within a write's or a reopening's bound, the call succeeds if it finishes all its work first. The tests try cuts on each side of that line.
+- Where a cut is due within a write's, a discard's or a reopening's bound, the call succeeds if it finishes all its work first. The tests try cuts on each side of that line.
+- A chip still counts as written with its capacity once every page is discarded.
 - A reopening's cut comes when you asked, and is still waiting if the reopening finishes first.
 - The wording of the failures, and the demo.
