@@ -104,28 +104,43 @@ Taking and reopening a chip doesn't copy its pages' bytes. It does need about 40
 
 ## What's proved
 These hold for every chip, every accepted capacity and every order of calls, if there's memory for the chip and it sees fewer than 2^62 programs in its life. They hold for a reopened layer as for a new one, from its first write.
-- No write or discard takes longer in simulated time than `max_delay`, which is within your deadline if you gave one.
-- A write is one program, at most `copies_per_write` copies and at most one erase. If it succeeds, the time that it returns is exactly the sum of those, so it's never less than one program.
-- A write of a whole page within the capacity always finishes, and succeeds unless the power is off or a cut is due in less than `max_delay`. It never runs out of room, breaks a rule of the chip or allocates. Any other write fails and changes nothing, as does any read or write once the power is off.
-- A discard of a page that holds something is one program, with no more cleaning than a write may do. If it succeeds, the time that it returns is exactly that work. It always finishes, never runs out of room or allocates, and succeeds unless the power is off or a cut is due in less than `max_delay`.
-- A discard of a page that holds nothing succeeds, takes no time and changes nothing. But any discard fails, and changes nothing, if its page is outside the capacity or else if the power is off, and it says which.
-- A discarded page reads as never written until it's written again, through any other writes, discards, cuts and reopenings. Discarding it changes no other page.
+
+**Writes and discards**
+- None takes longer in simulated time than `max_delay`, which is within your deadline if you gave one.
+- Each one finishes, and none runs out of room, breaks a rule of the chip or allocates.
+- One that isn't refused succeeds, unless a cut is due in less than `max_delay`.
+- Discarding a page that holds nothing takes no time and changes nothing.
+- Any other write or discard that succeeds is one program, at most `copies_per_write` copies and at most one erase. The time that it returns is exactly the sum of those.
+
+**Reads**
 - A read returns what was last written to the page, unless it has been discarded since. Cleaning never loses a page, or revives the old value of one that was overwritten midway.
-- A read takes exactly one chip read, or no time if the page holds nothing. It changes nothing but the clock, so it does no cleaning. A refused read changes nothing at all.
-- A read or write that fails names what's really wrong: your page if that's outside the capacity, or your buffer's size if that isn't a page's. It only blames the power if both are good.
-- A write or discard that's cut short leaves its page whole, as it was or as you asked, and changes no other.
+- A discarded page reads as never written until it's written again, through any other writes, discards, cuts and reopenings. Discarding it changes no other page.
+- A read that isn't refused succeeds. It takes exactly one chip read, or no time if the page holds nothing, and does no cleaning.
+
+**Refused reads, writes and discards**
+- A call is refused if its page is outside the capacity, its buffer isn't the size of a page, or the power is already off. It then changes nothing.
+- Its failure names what's really wrong, and only blames the power if the page and the size are good.
+
+**Cuts and reopenings**
+- A write or discard that's cut short may still have taken effect. Its page is whole, either as it was or as you asked, and no other page changes.
 - Taking the chip and reopening it changes no page, however many reopenings are refused or cut on the way. So no page is lost or made up, no older value comes back, and a later cut doesn't change what a reopening found.
-- No reopening takes longer in simulated time than `max_reopening`, which is one read for each page of the chip plus `max_delay`.
-- A reopening is refused just as a new layer would be. It's otherwise only refused if the chip was written with another capacity, which it names, and it never succeeds on such a chip. A refusal programs and erases nothing.
-- A reopening that isn't refused succeeds, with a new layer's plan, unless you ask for a cut in less than `max_reopening`.
-- The capacity that a refusal names is accepted, as is every smaller one, and no larger one is. With no deadline, that's all but one block.
-- The deadline that a refusal names is the shortest that's accepted, which is one program and one erase. With it, or any longer one, a single page is accepted. With any shorter one, no capacity is.
-- A deadline never changes the plan. It refuses a plan if its delay is longer, and for no other reason.
-- No other choice of copies per write gives a shorter delay by the derivation above, or would have fitted a refused capacity.
-- In any operation of the chip, a block is either erased whole or gains at most its next page, and a page that stays programmed keeps its bytes and spare bytes. A spoiled block has no pages and gains none, and no block changes without power.
-- No operation of the chip programs or erases for free. Each changes at most one block, and takes at least the time for that change, unless it's an erase that the cut spoils.
+- No reopening takes longer in simulated time than `max_reopening`, which is one read for each page of the chip plus `max_delay`. Your deadline doesn't limit it.
+- A reopening is first refused just as a new layer would be. Its only other refusal is for a chip that was written with another capacity, which it names. Such a chip never reopens with the wrong capacity, though that's only tested for one whose pages are all discarded.
+- A refused reopening programs and erases nothing. Any other succeeds, with a new layer's plan, unless you ask for a cut in less than `max_reopening`.
 - Making a layer doesn't panic, and nor does taking or reopening a chip that's there.
-- When a write or discard has to choose a block for cleaning, the queue has one, and the one at the front is empty enough.
+
+**Capacities and deadlines for a new layer**
+
+A chip that has been written only reopens with its own capacity, whatever `:too_little_spare` offers.
+- The capacity in `:too_little_spare` is the largest that's accepted with the same deadline, and every smaller one is accepted too. With no deadline, it's all but one block.
+- The deadline in `:deadline_too_short` is one program and one erase. No capacity is accepted with less. It's enough for a capacity of 1, but yours may need longer.
+- A deadline never changes the plan. It refuses a plan whose delay is longer, and no other.
+- No other number of copies per write would shorten the delay that's derived above, or make a refused capacity fit.
+- Whenever a block has to be chosen for cleaning, the queue has one at its front that's empty enough.
+
+**The simulated chip**
+- A block's pages are programmed one at a time and in order, and keep their bytes and spare bytes until the whole block is erased. A spoiled block has no pages and gains none, and no block changes without power.
+- No program or erase is free. Each changes at most one block, and takes at least its stated time, unless it's an erase that a cut spoils.
 
 ## Where the proofs stop
 - They're about the simulated chip. Half-programmed pages, wear and bad blocks aren't simulated.
