@@ -1,0 +1,54 @@
+#!/usr/bin/env python3
+"""Releases programs that have added the package as README.md says, and runs them."""
+
+import re
+import subprocess
+import sys
+import tempfile
+from pathlib import Path
+
+PACKAGE = Path(__file__).resolve().parent.parent
+
+EXAMPLE_OUTPUTS = [
+    [
+        "No write will take over 2.2ms",
+        "That one took 0.2ms",
+        "It reads back: true",
+        "Discarding it took 0.2ms",
+        "Now it's empty: true",
+    ],
+    ["The power went", "Reopening took at most 2.5ms", "The page is still there: true"],
+]
+
+
+def check_release(description, source, expected):
+    """Exits unless a new program with this main file is released, and prints the expected lines."""
+    print(f"releasing {description}", flush=True)
+    with tempfile.TemporaryDirectory() as folder:
+        gauge = Path(folder, "gauge")
+        run(["stet", "new", gauge, "tool", "empty"], folder)
+        run(["stet", "add", PACKAGE, "local/steadyflash"], gauge)
+        (gauge / "src/main.stet").write_text(source)
+
+        # A user's machine has none of the proofs that are in this one's cache.
+        run(["stet", "release", "--fresh"], gauge)
+        printed = run([gauge / "out/main"], gauge).splitlines()
+        if printed != expected:
+            sys.exit(f"it printed {printed}, and not {expected}")
+
+
+def run(command, folder):
+    done = subprocess.run(command, cwd=folder, capture_output=True, text=True)
+    if done.returncode != 0:
+        sys.exit(f"{done.stdout}{done.stderr}{command[0]} exited with {done.returncode}")
+    return done.stdout
+
+
+def main():
+    examples = re.findall(r"```stet\n(.*?)```", (PACKAGE / "README.md").read_text(), re.DOTALL)
+    for number, (source, expected) in enumerate(zip(examples, EXAMPLE_OUTPUTS, strict=True), 1):
+        check_release(f"README.md's example {number}", source, expected)
+
+
+if __name__ == "__main__":
+    main()
