@@ -7,7 +7,7 @@
 
 part plan_lemmas
 
-import ./chip { Geometry, Timings }
+import ./chip { Geometry, Timings, max_pages }
 
 // A number of pages that the caller can store.
 pub type Capacity = Int where it >= 1
@@ -97,7 +97,7 @@ pub fn Plan.new(
     }
   } by {
     if succeeds and other.capacity == capacity and other.suits(geometry, timings) {
-      no_plan_is_quicker(geometry, timings, result, other)
+      pace_suits_emptier_victim(geometry, timings, other, result.max_live)
     }
   }
 
@@ -116,36 +116,41 @@ pub fn Plan.new(
   // all have more than the average.
   max_live = (capacity - 1) / (geometry.blocks - 1)
   proof deadline_pace_works(geometry, timings, deadline, max_live)
-  writes = geometry.pages_per_block - max_live
-
-  // Count the erase as the copies that would fit in its time, and share the work evenly. The write
-  // that erases then gets only the copies that the earlier ones have no time for.
-  share = (max_live + timings.erase / timings.copy_time()).ceil_div(writes)
-  copies_with_erase = max(max_live - (writes - 1) * share, 0)
-  copies_per_write = if writes == 1 {
-    max_live
-  } else {
-    (max_live - copies_with_erase).ceil_div(writes - 1)
-  }
-
-  proof even_sharing_keeps_up(max_live, writes, share, copies_per_write, copies_with_erase)
-  copying = timings.copy_time() * copies_per_write
-  erasing = timings.copy_time() * copies_with_erase + timings.erase
-  max_delay = timings.program + max(copying, erasing)
-  proof even_sharing_is_best(
-    timings,
-    max_live,
-    writes,
-    share,
-    copies_per_write,
-    copies_with_erase,
-    copies_within(geometry, timings, deadline, 0),
-    copies_within(geometry, timings, deadline, timings.erase.micros()),
-  )
+  (copies_per_write, copies_with_erase) =
+    share_cleaning(timings, geometry.pages_per_block, max_live)
+  max_delay = write_delay(timings, copies_per_write, copies_with_erase)
 
   // A reopening looks at every page, and then finishes the write that the cut may have stopped.
   max_reopening = timings.read * geometry.pages() + max_delay
   Plan { capacity, max_live, copies_per_write, copies_with_erase, max_delay, max_reopening }
+}
+
+// Shares the cleaning of a victim with `live` pages among the writes that fill the rest of `room`.
+// Returns the most copies in any write, and the most in the one that erases.
+fn share_cleaning(timings: Timings, room: Size, live: Size) -> (Size, Size) {
+  proved require live < room
+  claim never panics
+  claim keeps_up(room, live, result.0, result.1) and result.0 <= live
+  claim is_quickest(timings, room, live, result.0, result.1)
+
+  // Count the erase as the copies that would fit in its time, and share the work evenly. The write
+  // that erases then gets only the copies that the earlier ones have no time for.
+  writes = room - live
+  share = (live + timings.erase / timings.copy_time()).ceil_div(writes)
+  with_erase = max(live - (writes - 1) * share, 0)
+  per_write = if writes == 1 { live } else { (live - with_erase).ceil_div(writes - 1) }
+  proof even_sharing_is_best(timings, live, writes, share, per_write, with_erase)
+  (per_write, with_erase)
+}
+
+// Returns the time for one program, and the longer of the two kinds of cleaning.
+fn write_delay(timings: Timings, per_write: Size, with_erase: Size) -> Duration {
+  proved require with_erase <= per_write <= max_pages
+  claim result.micros() == delay_micros(timings, per_write, with_erase)
+
+  copying = timings.copy_time() * per_write
+  erasing = timings.copy_time() * with_erase + timings.erase
+  timings.program + max(copying, erasing)
 }
 
 // Whether a plan's numbers are enough for its capacity on a chip, and its delay is what they cost.

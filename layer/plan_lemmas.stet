@@ -42,26 +42,23 @@ proof fn deadline_pace_works(geometry: Geometry, timings: Timings, deadline: Dur
   }
 }
 
-// Whether these are the numbers that `Plan.new` gets by limiting each write to `share` copies.
-spec fn is_shared(live: Int, writes: Int, share: Int, per_write: Int, with_erase: Int) -> Bool {
-  live >= 0
-    and writes >= 1
-    and with_erase == max(live - (writes - 1) * share, 0)
-    and per_write == if writes == 1 { live } else { (live - with_erase).ceil_div(writes - 1) }
-}
-
-proof fn even_sharing_keeps_up(
+// Whether no other numbers of copies would keep up with a shorter delay.
+spec fn is_quickest(
+  timings: Timings,
+  room: Int,
   live: Int,
-  writes: Int,
-  share: Int,
   per_write: Int,
   with_erase: Int,
-) {
-  require is_shared(live, writes, share, per_write, with_erase), share >= 0, share * writes >= live
-  claim keeps_up(live + writes, live, per_write, with_erase)
-  claim per_write <= share and per_write <= live
+) -> Bool {
+  every other_per_write: Int, other_with_erase: Int {
+    if keeps_up(room, live, other_per_write, other_with_erase) {
+      delay_micros(timings, per_write, with_erase)
+        <= delay_micros(timings, other_per_write, other_with_erase)
+    }
+  }
 }
 
+// It's enough that no write has more than an even share, and the erasing one has just what's left.
 proof fn even_sharing_is_best(
   timings: Timings,
   live: Int,
@@ -69,24 +66,29 @@ proof fn even_sharing_is_best(
   share: Int,
   per_write: Int,
   with_erase: Int,
-  other_per_write: Int,
-  other_with_erase: Int,
 ) {
-  require is_shared(live, writes, share, per_write, with_erase)
-  require share == (live + timings.erase / timings.copy_time()).ceil_div(writes)
-  require keeps_up(live + writes, live, other_per_write, other_with_erase)
-  claim delay_micros(timings, per_write, with_erase)
-    <= delay_micros(timings, other_per_write, other_with_erase)
+  spec erase_copies = timings.erase / timings.copy_time()
+
+  require (share - 1) * writes < live + erase_copies <= share * writes
+  require per_write <= share, with_erase == max(live - (writes - 1) * share, 0)
+
+  claim is_quickest(timings, live + writes, live, per_write, with_erase)
 
   copy_time = timings.copy_time().micros()
-  erase_copies = timings.erase / timings.copy_time()
-  other_share = max(other_per_write, other_with_erase + erase_copies)
+  prove every other_per_write: Int, other_with_erase: Int {
+    if keeps_up(live + writes, live, other_per_write, other_with_erase) {
+      delay_micros(timings, per_write, with_erase)
+        <= delay_micros(timings, other_per_write, other_with_erase)
+    }
+  } by {
+    other_share = max(other_per_write, other_with_erase + erase_copies)
 
-  // However the work is shared, the busiest write has at least an even share.
-  prove share <= other_share
-  mul_monotonic(per_write, other_share, copy_time)
-  if with_erase > other_with_erase {
-    mul_monotonic(with_erase + erase_copies + 1, other_per_write, copy_time)
+    // However the work is shared, the busiest write has at least an even share.
+    prove share <= other_share
+    mul_monotonic(per_write, other_share, copy_time)
+    if with_erase > other_with_erase {
+      mul_monotonic(with_erase + erase_copies + 1, other_per_write, copy_time)
+    }
   }
 }
 
@@ -116,21 +118,8 @@ proof fn is_within_largest(geometry: Geometry, timings: Timings, deadline: Durat
   prove keeps_up(pages, plan.max_live, per_write, with_erase)
 }
 
-proof fn no_plan_is_quicker(geometry: Geometry, timings: Timings, plan: Plan, other: Plan) {
-  require plan.suits(geometry, timings),
-    other.suits(geometry, timings),
-    plan.max_live <= other.max_live
-
-  spec live = plan.max_live
-  spec writes = geometry.pages_per_block - live
-  spec share = (live + timings.erase / timings.copy_time()).ceil_div(writes)
-
-  require is_shared(live, writes, share, plan.copies_per_write, plan.copies_with_erase)
-
-  claim plan.max_delay <= other.max_delay
-
-  even_sharing_is_best(
-    timings, live, writes, share, plan.copies_per_write, plan.copies_with_erase,
-    other.copies_per_write, other.copies_with_erase,
-  )
+// A plan may allow for fuller victims than its capacity needs. It keeps up with emptier ones too.
+proof fn pace_suits_emptier_victim(geometry: Geometry, timings: Timings, plan: Plan, live: Int) {
+  require plan.suits(geometry, timings), 0 <= live, live * (geometry.blocks - 1) < plan.capacity
+  claim keeps_up(geometry.pages_per_block, live, plan.copies_per_write, plan.copies_with_erase)
 }
