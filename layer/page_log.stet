@@ -309,13 +309,30 @@ fn PageLog.clean_step(edit self) -> Duration fails PowerLost {
 
   proof mul_monotonic(copies, @plan.copies_per_write, copy_micros)
   proof scaling_keeps_order(remaining, @plan.copies_with_erase, copy_micros)
-  proof count_finds_pages(@map, @victim)
   copying = @chip.timings.copy_time() * copies
   if remaining > @plan.copies_with_erase { return copying }
 
+  @erase_victim()
+  copying + @chip.timings.erase
+}
+
+fn PageLog.erase_victim(edit self) fails PowerLost {
+  proved require @victim != @open, @map.live[@victim] == 0, not @is_blank(@victim)
+  claim never panics
+  claim @has_same_pages(old self)
+  claim identical(self, PageLog { ..old self, chip: @chip, rooms: @rooms })
+  claim @room() == (old self).room() and Chip.erase.calls.size == 1
+  claim if succeeds {
+    @is_blank(@victim) and @has_taken(old self, @chip.timings.erase.micros())
+  }
+
+  claim if fails {
+    @chip.was_cut_within(old @chip, @chip.timings.erase.micros())
+  }
+
+  proof count_finds_pages(@map, @victim)
   @chip.erase(@victim)
   @rooms[@victim] = u32(@chip.geometry.pages_per_block)
-  copying + @chip.timings.erase
 }
 
 // The map is asked at the moment of copying, and not when the victim is chosen. That's what keeps a
@@ -329,23 +346,29 @@ fn PageLog.copy_next_live_page(edit self) fails PowerLost {
   claim succeeds == (old @chip).has_power() and @rooms[@victim] == old @rooms[@victim]
   claim @has_taken(old self, if succeeds { @chip.timings.copy_time().micros() } else { 0 })
 
+  page = @seek_live_page()
+  spare = @spare_for(page, is_tombstone: @tombstones[@cursor])
+  address = @chip.copy_page(@cursor, @open, spare)
+  _ = @map.place(page, address)
+  @tombstones[address] = spare.is_tombstone
+  @sequence += 1
+  @rooms[@open] -= 1
+  @cursor += 1
+}
+
+// Moves the cursor on to the victim's next live page, and returns which page that is.
+fn PageLog.seek_live_page(edit self) -> Size {
+  proved require @victim != @open, @map.live[@victim] > 0
+  claim never panics
+  claim @map.is_in_block(result, @victim) and @map.address_of(result) == @cursor
+  claim identical(self, PageLog { ..old self, cursor: @cursor })
+
   proof count_finds_pages(@map, @victim)
   loop {
     decreases @chip.geometry.pages() - @cursor
 
-    page = @map.page_at(@cursor) else {
-      @cursor += 1
-      continue
-    }
-
-    spare = @spare_for(page, is_tombstone: @tombstones[@cursor])
-    address = @chip.copy_page(@cursor, @open, spare)
-    _ = @map.place(page, address)
-    @tombstones[address] = spare.is_tombstone
-    @sequence += 1
-    @rooms[@open] -= 1
+    if @map.page_at(@cursor) is some(page) { return page }
     @cursor += 1
-    return
   }
 }
 
