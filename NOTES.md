@@ -22,6 +22,7 @@ None.
 16. A reopening is first refused as a new layer would be, and then if the chip was written under another capacity. A refusal programs and erases nothing. After a refusal or a cut, I can try again with the same chip.
 17. Once I've discarded a page, it reads as never written until I write it again, even after a cut. Discarding it changes no other page.
 18. While the power is on, discarding a page that holds nothing succeeds, takes no time and changes nothing.
+19. A program that adds the package as README.md says, and uses its calls as shown there, can be released, with no other step and no proof of its own.
 
 ## Other rules
 - "Too little spare room" means too little for cleaning to keep up at all, which is less than one block, or to keep up within the caller's deadline. There's no default deadline.

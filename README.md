@@ -4,7 +4,7 @@ A flash layer whose writes and discards have a guaranteed delay, on a simulated 
 Flash has to copy a block's live pages elsewhere before it can erase the block. Doing that all at once stalls a write, so this package gives each write a small share. From the chip and the capacity that you ask for, it works out how large that share has to be, and so the longest that any write can take.
 
 ## Using it
-Add it to your program with `stet add DIR local/steadyflash`, where DIR is this folder.
+Add it to your program with `stet add DIR local/steadyflash`, where DIR is this folder. `stet release` then needs no other step, and no proof from you.
 
 ```stet
 import local/steadyflash { Flash, Geometry, Timings }
@@ -156,4 +156,5 @@ A chip that has been written only reopens with its own capacity, whatever `:too_
 - Where a cut is due within a write's, a discard's or a reopening's bound, the call succeeds if it finishes all its work first. The tests try cuts on each side of that line.
 - A chip still counts as written with its capacity once every page is discarded.
 - A reopening's cut comes when you asked, and is still waiting if the reopening finishes first.
+- A program that adds the package can be released. Its release proves some of the package's claims again, by a search of its own, so the tests fail if any of those searches is long. test/release.py releases the two examples above. test/release_gauges.py releases the demo, and a gauge that reads its chip from its input and makes every call. slow/release_each_call.py tries the calls one at a time, and has to be run by hand.
 - The wording of the failures, and the demo.

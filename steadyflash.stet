@@ -78,6 +78,7 @@ pub fn Flash.new(
   }
 
   accepted = Plan(geometry, timings, capacity, deadline)
+  proof plan_is_usual(geometry, timings, capacity, deadline)
   Flash { log: PageLog(geometry, timings, accepted) }
 }
 
@@ -153,10 +154,10 @@ pub fn Flash.reopen(
   claim Nand.read never called and Nand.program never called
 
   accepted = Plan(from.nand.geometry, from.nand.timings, capacity, deadline)
+  proof plan_is_usual(from.nand.geometry, from.nand.timings, capacity, deadline)
   from.nand.restore_power(cut_after)
   found = Survey(edit from.nand, capacity)
   var log = PageLog.resume(from.nand.take_out(), accepted, found, from.last)
-  prove if cut_after is none { log.chip.power_left is none }
   _ = log.catch_up() catch cut {
     from = Chip { last: proof_only(log), nand: log.take_chip() }
     fail cut
@@ -345,7 +346,25 @@ pub spec fn Chip.accepts(self, capacity: Capacity) -> Bool {
 
 // Whether a log's plan is the one that its capacity always gets, which a reopening relies on.
 spec fn has_usual_plan(log: PageLog) -> Bool {
-  Plan(log.chip.geometry, log.chip.timings, log.plan.capacity) returns usual and usual == log.plan
+  is_usual(log.plan, log.chip.geometry, log.chip.timings)
+}
+
+// This is opaque to keep the plan's arithmetic out of the proofs that only pass a plan along.
+spec fn is_usual(given: Plan, geometry: Geometry, timings: Timings) -> Bool {
+  opaque
+
+  Plan(geometry, timings, given.capacity) returns usual and usual == given
+}
+
+proof fn plan_is_usual(
+  geometry: Geometry,
+  timings: Timings,
+  capacity: Capacity,
+  deadline: Duration?,
+) {
+  claim if Plan(geometry, timings, capacity, deadline) returns accepted {
+    is_usual(accepted, geometry, timings)
+  }
 }
 
 // The time until a cut, if one is waiting, and 0s once it has come.

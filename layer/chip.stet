@@ -123,6 +123,9 @@ pub fn Chip.cut_power(edit self, after: Duration) {
 // Turns the power on, with a new cut waiting if one is given.
 pub fn Chip.restore_power(edit self, cut_after: Duration?) {
   proved require @is_present()
+  claim never panics
+  claim @has_same_cells(old self) and @elapsed == old @elapsed
+  claim if cut_after is some(after) { @power_left == max(after, 0s) } else { @power_left is none }
 
   @power_left = cut_after.map(after => max(after, 0s))
 }

@@ -155,7 +155,12 @@ fn rank(geometry: Geometry, room: u32, live: u32) -> Int {
 
 pub fn PageLog.cut_power(edit self, after: Duration) { @chip.cut_power(after) }
 
-pub fn PageLog.take_chip(edit self) -> Chip { @chip.take_out() }
+pub fn PageLog.take_chip(edit self) -> Chip {
+  claim never panics
+  claim identical(result, old @chip)
+
+  @chip.take_out()
+}
 
 // Returns none if the page was never written, or has been discarded.
 pub fn PageLog.address_of_contents(self, page: Size) -> Size? {
