@@ -1,6 +1,9 @@
 // Laws about several calls. This file is only here for its proofs, and users can't import it.
 
-import ./steadyflash { Capacity, Flash, Geometry, Plan, PowerLost, Refusal, Timings }
+import ./layer/page_log { numbers_ran_out }
+import ./steadyflash {
+  Capacity, Chip, Flash, Geometry, OtherCapacity, Plan, PowerLost, Refusal, Timings,
+}
 
 fn refusal(
   geometry: Geometry,
@@ -181,4 +184,32 @@ pub fn cut_then_read(
 
   flash = Flash.reopen(edit chip, capacity)
   flash.read(page)
+}
+
+// Whatever a gauge asks for first, if it tries again with what each refusal names, the chip reopens
+// with all of its pages after four refusals at most.
+pub fn follow_refusals(
+  edit chip: Chip,
+  first_capacity: Capacity,
+  first_deadline: Duration?,
+) -> Flash {
+  require chip.is_present()
+  claim never panics except [numbers_ran_out]
+  claim succeeds and every page: Int { result.contents(page) == (old chip).contents(page) }
+
+  var capacity = first_capacity, deadline = first_deadline
+  for _ in 0..4 {
+    return Flash.reopen(edit chip, capacity, deadline) catch failure {
+      match failure {
+        Refusal(:too_little_spare(offer)) => capacity = offer
+        Refusal(:deadline_too_short(needed)) => deadline = needed
+        OtherCapacity(other) => capacity = other.capacity
+        PowerLost(cut) => fail cut
+      }
+
+      continue
+    }
+  }
+
+  Flash.reopen(edit chip, capacity, deadline)
 }

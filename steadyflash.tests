@@ -541,3 +541,39 @@ test "any chip agrees with a plain list, through cuts in writes, discards and re
   flash.restart()
   expect flash.values() == model
 }
+
+test "any chip reopens with its pages after at most four refusals are followed" (
+  blocks: Side,
+  pages_per_block: Side,
+  timings: Timings,
+  seed: u64,
+) {
+  geometry = Geometry { blocks, pages_per_block, page_size: 1 }
+  largest = geometry.pages() - pages_per_block
+  var rng = random.new(seed)
+  var flash = Flash(geometry, timings, 1 + rng.below(largest))
+  for page in 0..flash.plan().capacity { flash.write(page, [u8(page)]) }
+  expected = flash.values()
+
+  // The deadlines that matter are on each side of some capacity's delay.
+  delay = Plan(geometry, timings, 1 + rng.below(largest)).max_delay
+  var deadline: Duration? = each(none, 0s, delay - 1us, delay)
+  var capacity = each(1 + rng.below(largest), largest + 1)
+  var taken = flash.take_chip(), refusals = 0
+  while taken.is_present() {
+    expect refusals <= 4
+    flash = Flash.reopen(edit taken, capacity, deadline) catch failure {
+      match failure {
+        Refusal(:too_little_spare(offer)) => capacity = offer
+        Refusal(:deadline_too_short(needed)) => deadline = needed
+        OtherCapacity(other) => capacity = other.capacity
+        PowerLost(cut) => fail cut
+      }
+
+      refusals += 1
+      continue
+    }
+  }
+
+  expect flash.values() == expected
+}
