@@ -76,7 +76,14 @@ fn main() {
 
 No chip operation begins at or after a cut. A read, program or copy that has begun is finished, so **half-programmed pages aren't simulated**. An erase stops at the cut, and spoils its block until it's erased again in full. A call that finishes all its work succeeds. One that's cut short fails with `PowerLost`, as does every later read, write or discard on that layer. A write that fails that way may still have stored its page, and a discard may still have emptied it.
 
-A reopening is first refused as a new layer would be, and then with `OtherCapacity { capacity }` if the chip was written with another. It fails with `PowerLost` if `cut_after` cuts it short. If it finishes first, that cut is still waiting in the new layer. After any failure you still have the chip, and can try again.
+A reopening is refused for the first of these that applies:
+1. Your capacity leaves less than one block spare. It's refused just as a new layer would be. The chip hasn't been read by then, so **the capacity that's offered may not be the chip's own**.
+2. Your deadline is shorter than your capacity's guaranteed delay. `:deadline_too_short` holds that delay, whether the chip is blank or written.
+3. The chip was written with another capacity, which `OtherCapacity { capacity }` holds.
+
+The first two take no time, change nothing and come before any cut. If you try again with the capacity or deadline that each refusal names, and keep the other as it was, then with no cut the chip reopens after four refusals at most.
+
+A reopening fails with `PowerLost` if `cut_after` cuts it short. If it finishes first, that cut is still waiting in the new layer. After any failure you still have the chip, and can try again.
 
 A reopening that succeeds moves the chip into the new layer. Reopening it again without taking it back panics, and so does taking a layer's chip twice. `chip.is_present()` and `flash.has_chip()` say where it is.
 
@@ -125,13 +132,13 @@ These hold for every chip, every accepted capacity and every order of calls, if 
 - A write or discard that's cut short may still have taken effect. Its page is whole, either as it was or as you asked, and no other page changes.
 - Taking the chip and reopening it changes no page, however many reopenings are refused or cut on the way. So no page is lost or made up, no older value comes back, and a later cut doesn't change what a reopening found.
 - No reopening takes longer in simulated time than `max_reopening`, which is one read for each page of the chip plus `max_delay`. Your deadline doesn't limit it.
-- A reopening is first refused just as a new layer would be. Its only other refusal is for a chip that was written with another capacity, which it names. Such a chip never reopens with the wrong capacity, though that's only tested for one whose pages are all discarded.
+- A reopening whose capacity leaves less than one block spare is refused just as a new layer would be. Any other whose deadline is shorter than its capacity's delay is refused with `:deadline_too_short`, which holds that delay. Neither refusal takes any time or changes anything, whatever is on the chip and whatever cut you ask for.
+- A reopening's only other refusal is for a chip that was written with another capacity, which it names. Such a chip never reopens with the wrong capacity, though that's only tested for one whose pages are all discarded.
 - A refused reopening programs and erases nothing. Any other succeeds, with a new layer's plan, unless you ask for a cut in less than `max_reopening`.
+- With no cut, following each refusal as above reopens the chip with all its pages after four refusals at most, whatever capacity and deadline you start from.
 - Making a layer doesn't panic, and nor does taking or reopening a chip that's there.
 
-**Capacities and deadlines for a new layer**
-
-A chip that has been written only reopens with its own capacity, whatever `:too_little_spare` offers.
+**Capacities and deadlines for a plan or a new layer**
 - The capacity in `:too_little_spare` is the largest that's accepted with the same deadline, and every smaller one is accepted too. With no deadline, it's all but one block.
 - The deadline in `:deadline_too_short` is one program and one erase. No capacity is accepted with less. It's enough for a capacity of 1, but yours may need longer.
 - A deadline never changes the plan. It refuses a plan whose delay is longer, and no other.

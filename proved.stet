@@ -198,7 +198,10 @@ pub fn follow_refusals(
   claim succeeds and every page: Int { result.contents(page) == (old chip).contents(page) }
 
   var capacity = first_capacity, deadline = first_deadline
-  for _ in 0..4 {
+  for refusals in 0..4 {
+    invariant chip.is_present() and refusals + refusals_ahead(chip, capacity, deadline) <= 4
+    invariant every page: Int { chip.contents(page) == (old chip).contents(page) }
+
     return Flash.reopen(edit chip, capacity, deadline) catch failure {
       match failure {
         Refusal(:too_little_spare(offer)) => capacity = offer
@@ -212,4 +215,16 @@ pub fn follow_refusals(
   }
 
   Flash.reopen(edit chip, capacity, deadline)
+}
+
+// The most refusals that can follow from a request. Too large a capacity may cost one for its
+// deadline and one for its size, and the offer then meets that deadline. Another capacity than the
+// chip's costs one, and may cost a second for the deadline that the chip's own needs.
+spec fn refusals_ahead(chip: Chip, capacity: Capacity, deadline: Duration?) -> Int {
+  reason = refusal(chip.geometry(), chip.timings(), capacity, deadline)
+  if refusal(chip.geometry(), chip.timings(), capacity, none) is not none {
+    return if reason is some(:deadline_too_short(_)) { 4 } else { 3 }
+  }
+
+  Int(reason is not none) + if chip.accepts(capacity) { 0 } else { 2 }
 }

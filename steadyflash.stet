@@ -5,7 +5,7 @@ pub module
 
 import ./layer/chip { micros_of_work }
 import ./layer/page_log { PageLog, numbers_ran_out }
-import ./layer/plan
+import ./layer/plan { is_reopening_refusal, plan_reopening }
 import ./layer/survey { Survey }
 
 pub type Geometry = chip.Geometry
@@ -98,11 +98,10 @@ pub fn Flash.reopen(
   claim never panics except [numbers_ran_out]
   claim terminates
 
-  // It's refused as a new layer would be, then for another capacity. Otherwise only a cut stops it.
+  // It's refused if a new layer would be, then for another capacity. Otherwise only a cut stops it.
   claim (fails Refusal(_)) == (not Plan(geometry, timings, capacity, deadline) succeeds)
   claim if fails Refusal(reason) {
-    Plan(geometry, timings, capacity, deadline) fails Refusal(same)
-      and same == reason
+    is_reopening_refusal(reason, geometry, timings, capacity, deadline)
       and identical(from, old from)
   }
 
@@ -153,7 +152,7 @@ pub fn Flash.reopen(
   claim Nand.look.calls.size <= geometry.pages() and Nand.erase.calls.size <= 1
   claim Nand.read never called and Nand.program never called
 
-  accepted = Plan(from.nand.geometry, from.nand.timings, capacity, deadline)
+  accepted = plan_reopening(from.nand.geometry, from.nand.timings, capacity, deadline)
   proof plan_is_usual(from.nand.geometry, from.nand.timings, capacity, deadline)
   from.nand.restore_power(cut_after)
   found = Survey(edit from.nand, capacity)
@@ -332,6 +331,11 @@ pub spec fn Flash.contents(self, page: Int) -> [u8]? { @log.contents(page) }
 
 // What a reopened layer will hold.
 pub spec fn Chip.contents(self, page: Int) -> [u8]? { @last.contents(page) }
+
+// With the timings below, this lets a claim name the plan that a reopening would get.
+pub spec fn Chip.geometry(self) -> Geometry { @nand.geometry }
+
+pub spec fn Chip.timings(self) -> Timings { @nand.timings }
 
 // The capacity that the chip was written with, or none if it never was.
 pub spec fn Chip.written_capacity(self) -> Int? {

@@ -240,7 +240,7 @@ test "a cut that a reopening outruns is still waiting afterward" {
   expect flash.read(0) fails PowerLost {}
 }
 
-test "a reopening is refused as a new layer is, and then for another capacity" {
+test "a reopening is refused if a new layer would be, and then for another capacity" {
   var flash = after_eight_writes()
   var taken = flash.take_chip()
   expect Flash.reopen(edit taken, 9, cut_after: 0s) fails :too_little_spare(8)

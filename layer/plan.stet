@@ -29,7 +29,8 @@ pub type Plan {
 pub type Refusal =
   // Holds the largest capacity that works on this chip, with this deadline.
   | too_little_spare(Capacity)
-  // No capacity works. Holds the shortest deadline that this chip can meet.
+  // Holds the shortest deadline that this chip can meet, with any capacity. For a reopening that
+  // leaves a block spare, it's the shortest with the capacity that was asked for.
   | deadline_too_short(Duration)
 
 Refusal is Shown {
@@ -125,6 +126,28 @@ pub fn Plan.new(
   Plan { capacity, max_live, copies_per_write, copies_with_erase, max_delay, max_reopening }
 }
 
+// Like `Plan.new`, but blames the deadline whenever a longer one would do. A chip that has been
+// written only reopens with its own capacity, so offering a smaller one wouldn't help.
+pub fn plan_reopening(
+  geometry: Geometry,
+  timings: Timings,
+  capacity: Capacity,
+  deadline: Duration?,
+) -> Plan fails Refusal {
+  claim never panics
+  claim terminates
+  claim succeeds == (Plan(geometry, timings, capacity, deadline) succeeds)
+  claim if succeeds { result == Plan(geometry, timings, capacity, deadline) }
+  claim if fails Refusal(reason) {
+    is_reopening_refusal(reason, geometry, timings, capacity, deadline)
+  }
+
+  Plan(geometry, timings, capacity, deadline) catch refusal {
+    unhurried = Plan(geometry, timings, capacity) catch _ { fail refusal }
+    fail :deadline_too_short(unhurried.max_delay)
+  }
+}
+
 // Shares the cleaning of a victim with `live` pages among the writes that fill the rest of `room`.
 // Returns the most copies in any write, and the most in the one that erases.
 fn share_cleaning(timings: Timings, room: Size, live: Size) -> (Size, Size) {
@@ -158,6 +181,24 @@ pub spec fn Plan.suits(self, geometry: Geometry, timings: Timings) -> Bool {
   @capacity <= (geometry.blocks - 1) * (@max_live + 1)
     and keeps_up(geometry.pages_per_block, @max_live, @copies_per_write, @copies_with_erase)
     and @max_delay.micros() == delay_micros(timings, @copies_per_write, @copies_with_erase)
+}
+
+// Whether this is the right reason to refuse a reopening. If the capacity works with no deadline,
+// that names its delay, and otherwise it's a new layer's.
+pub spec fn is_reopening_refusal(
+  reason: Refusal,
+  geometry: Geometry,
+  timings: Timings,
+  capacity: Capacity,
+  deadline: Duration?,
+) -> Bool {
+  if Plan(geometry, timings, capacity) returns unhurried {
+    deadline is some(limit)
+      and limit < unhurried.max_delay
+      and reason == :deadline_too_short(unhurried.max_delay)
+  } else {
+    Plan(geometry, timings, capacity, deadline) fails Refusal(same) and same == reason
+  }
 }
 
 // Whether a victim with `live` pages is erased before its copies and the writes overfill `room`.
