@@ -1,8 +1,5 @@
 import random
-
-// An erase takes as long as one copy, so cleaning is spread over as many writes as it can be.
-const quick_erase = Timings { read: 1us, program: 3us, erase: 4us }
-const small = Geometry { blocks: 3, pages_per_block: 8, page_size: 4 }
+import ./layer/fixtures { gigabit, quick_erase, small, tiny, typical }
 
 test "a page holds what was last written to it" {
   var flash = Flash(small, quick_erase, 8)
@@ -74,10 +71,6 @@ test "a write returns its own time as the clock stops, and after that" {
   expect flash.write(0, "hail") == 35us
   expect flash.elapsed() == chip.clock_limit
 }
-
-// These are the ticket's small chip and timings.
-const tiny = Geometry { blocks: 3, pages_per_block: 4, page_size: 1 }
-const typical = Timings { read: 25us, program: 200us, erase: 2ms }
 
 fn after_eight_writes() -> Flash {
   var flash = Flash(tiny, typical, 6)
@@ -303,7 +296,7 @@ test "a plan or a new layer is offered a smaller capacity, if any meets its dead
 }
 
 test "a large chip reopens with the deadline that its refusal names" {
-  var taken = written_chip(Geometry { blocks: 1024, pages_per_block: 64, page_size: 1 }, 62_403)
+  var taken = written_chip(Geometry { ..gigabit, page_size: 1 }, 62_403)
   expect Flash.reopen(edit taken, 62_403, 2500us) fails :deadline_too_short(4225us)
   var flash = Flash.reopen(edit taken, 62_403, 4225us)
   expect flash.read(0) == [1]
@@ -325,7 +318,7 @@ test "a chip that was never written takes any capacity" {
 }
 
 test "the deadline doesn't apply to the reopening itself" {
-  geometry = Geometry { blocks: 1024, pages_per_block: 64, page_size: 1 }
+  geometry = Geometry { ..gigabit, page_size: 1 }
   var flash = Flash(geometry, typical, 58_000, deadline: 2500us)
   flash.write(57_999, [1])
   var taken = flash.take_chip()

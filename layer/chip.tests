@@ -1,14 +1,12 @@
 import sim
 import tasks
+import ./fixtures { typical }
 
 const first = Spare { page: 1, capacity: 4, sequence: 0 }
 const second = Spare { ..first, sequence: 1 }
 
-fn small_chip() -> Chip {
-  Chip(
-    Geometry { blocks: 3, pages_per_block: 2, page_size: 4 },
-    Timings { read: 25us, program: 200us, erase: 2ms },
-  )
+fn blank_chip() -> Chip {
+  Chip(Geometry { blocks: 3, pages_per_block: 2, page_size: 4 }, typical)
 }
 
 // Saves a test from making the billions of copies that it takes to run the clock out.
@@ -23,7 +21,7 @@ fn Chip.read_text(edit self, address: Size) -> Text {
 }
 
 test "a block's pages are programmed in order until it's full" {
-  var chip = small_chip()
+  var chip = blank_chip()
   expect chip.is_erased(1)
   expect chip.program(1, "rain", first) == 2
   expect not chip.is_erased(1) and not chip.is_full(1) and not chip.is_programmed(3)
@@ -34,7 +32,7 @@ test "a block's pages are programmed in order until it's full" {
 }
 
 test "a copy outlives the erase of its source" {
-  var chip = small_chip()
+  var chip = blank_chip()
   source = chip.program(0, "rain", first)
   expect chip.copy_page(source, 2, second) == 4
   chip.erase(0)
@@ -44,7 +42,7 @@ test "a copy outlives the erase of its source" {
 }
 
 test "each operation moves the clock by its own time" {
-  var chip = small_chip()
+  var chip = blank_chip()
   _ = chip.program(0, "rain", first)
   expect chip.elapsed == 200us
   _ = chip.read_text(0)
@@ -56,7 +54,7 @@ test "each operation moves the clock by its own time" {
 }
 
 test "a page's spare bytes are programmed with it, and a look takes one read whatever it finds" {
-  var chip = small_chip()
+  var chip = blank_chip()
   source = chip.program(0, "rain", first)
   copied = chip.copy_page(source, 1, second)
   expect chip.look(source) == :programmed(first) and chip.look(copied) == :programmed(second)
@@ -67,7 +65,7 @@ test "a page's spare bytes are programmed with it, and a look takes one read wha
 }
 
 test "programming only the spare bytes takes a whole page, and a whole program's time" {
-  var chip = small_chip()
+  var chip = blank_chip()
   tombstone = Spare { ..first, is_tombstone: true }
   expect chip.program(1, none, tombstone) == 2 and chip.elapsed == 200us
   expect chip.program(1, "rain", second) == 3 and chip.is_full(1)
@@ -75,7 +73,7 @@ test "programming only the spare bytes takes a whole page, and a whole program's
 }
 
 test "the clock stops at its limit, and the chip goes on working" {
-  var chip = small_chip()
+  var chip = blank_chip()
   chip.elapsed = clock_limit - 1us
   _ = chip.program(0, "rain", first)
   expect chip.elapsed == clock_limit
@@ -96,7 +94,7 @@ test "a geometry can't have more bytes than a list can hold" {
 }
 
 test "a read, program or copy that has begun is finished, and nothing begins after it" {
-  var chip = small_chip()
+  var chip = blank_chip()
   source = chip.program(0, "rain", first)
   chip.cut_power(1us)
   match each(0..3) {
@@ -117,7 +115,7 @@ test "a read, program or copy that has begun is finished, and nothing begins aft
 }
 
 test "an erase that would end after the cut stops there, and spoils its block" {
-  var chip = small_chip()
+  var chip = blank_chip()
   source = chip.program(0, "rain", first)
   after = each(1us, 1999us)
   chip.cut_power(after)
@@ -135,7 +133,7 @@ test "an erase that would end after the cut stops there, and spoils its block" {
 }
 
 test "an erase that ends at the cut is whole" {
-  var chip = small_chip()
+  var chip = blank_chip()
   _ = chip.program(0, "rain", first)
   chip.cut_power(2ms)
   chip.erase(0)

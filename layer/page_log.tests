@@ -1,8 +1,5 @@
 import random
-
-// An erase takes as long as one copy, so cleaning is spread over as many writes as it can be.
-const quick_erase = Timings { read: 1us, program: 3us, erase: 4us }
-const small = Geometry { blocks: 3, pages_per_block: 8, page_size: 4 }
+import ./fixtures { gigabit, quick_erase, small, typical }
 
 fn new_log(geometry: Geometry, timings: Timings, capacity: Int) -> PageLog {
   PageLog(geometry, timings, Plan(geometry, timings, capacity))
@@ -115,8 +112,7 @@ test "every capacity keeps its delay and its data" {
 }
 
 test "so does a chip with a real one's blocks and timings" {
-  geometry = Geometry { blocks: 1024, pages_per_block: 64, page_size: 4 }
-  var log = new_log(geometry, Timings { read: 25us, program: 200us, erase: 2ms }, 58_311)
+  var log = new_log(Geometry { ..gigabit, page_size: 4 }, typical, 58_311)
   compare_with_list(edit log, :scattered, 1)
 }
 

@@ -1,6 +1,4 @@
-// A common chip of one gigabit.
-const gigabit = Geometry { blocks: 1024, pages_per_block: 64, page_size: 2048 }
-const typical = Timings { read: 25us, program: 200us, erase: 2ms }
+import ./fixtures { gigabit, quick_erase, tiny, typical }
 
 fn pace_on_gigabit(capacity: Capacity) -> (Int, Int, Int, Duration) {
   plan = Plan(gigabit, typical, capacity)
@@ -18,9 +16,8 @@ test pace_on_gigabit {
 }
 
 test "the reopening bound is a read of each page and one write's delay" {
-  small = Geometry { blocks: 3, pages_per_block: 4, page_size: 1 }
-  expect Plan(small, typical, 6).max_reopening == 2500us
-  expect Plan(small, typical, 8).max_reopening == 3175us
+  expect Plan(tiny, typical, 6).max_reopening == 2500us
+  expect Plan(tiny, typical, 8).max_reopening == 3175us
 
   // The deadline is only for writes.
   expect Plan(gigabit, typical, 58_000, deadline: 2500us).max_reopening == 1_640_600us
@@ -74,7 +71,7 @@ fn each_small_geometry() -> Geometry {
 
 // An erase may take less time than a copy, or a whole number of copies, or something in between.
 fn each_timings() -> Timings {
-  Timings { read: 1us, program: 3us, erase: each(1us, 4us, 7us, 8us, 13us, 100us) }
+  Timings { ..quick_erase, erase: each(1us, 4us, 7us, 8us, 13us, 100us) }
 }
 
 test "the delay is the shortest that any sharing of the work gives" {

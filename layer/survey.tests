@@ -1,4 +1,5 @@
-import ./chip { Geometry, Spare, Timings }
+import ./chip { Geometry, Spare }
+import ./fixtures { typical }
 
 fn Chip.put(edit self, block: Size, page: u32, sequence: Int) {
   _ = @program(block, "x", Spare { page, capacity: 3, sequence })
@@ -7,7 +8,7 @@ fn Chip.put(edit self, block: Size, page: u32, sequence: Int) {
 // Block 0 is full, 1 is spoiled, 2 has one page and 3 is blank.
 fn used_chip() -> Chip {
   geometry = Geometry { blocks: 4, pages_per_block: 3, page_size: 1 }
-  var used = Chip(geometry, Timings { read: 25us, program: 200us, erase: 2ms })
+  var used = Chip(geometry, typical)
   used.put(2, page: 0, sequence: 5)
   used.put(0, page: 0, sequence: 6)
   used.put(0, page: 1, sequence: 7)
