@@ -1,5 +1,6 @@
 import random
-import ./layer/fixtures { gigabit, quick_erase, small, tiny, typical }
+import ./layer/fixtures { quick_erase, small, tiny, typical }
+import ./test/helpers { after_eight_writes, restart, values }
 
 test "a page holds what was last written to it" {
   var flash = Flash(small, quick_erase, 8)
@@ -72,13 +73,6 @@ test "a write returns its own time as the clock stops, and after that" {
   expect flash.elapsed() == chip.clock_limit
 }
 
-fn after_eight_writes() -> Flash {
-  var flash = Flash(tiny, typical, 6)
-  for turn in 0..8 { flash.write(turn % 6, [u8(turn + 1)]) }
-  expect flash.elapsed() == 1600us
-  flash
-}
-
 expect "{PowerLost {}}" == "power was lost"
 
 test "after a cut, reads and writes fail, but a bad request is named first" {
@@ -134,219 +128,11 @@ test "a cut comes on time even once the clock has stopped" {
   expect flash.write(0, [3]) fails PowerLost {}
 }
 
-fn Flash.values(edit self) -> List<Int?> {
-  var values = List<Int?>()
-  for page in 0..@plan().capacity { values.push(@read(page).map(bytes => Int(bytes[0]))) }
-  values
-}
-
-// Takes the chip and reopens it, which has to be within the bound, and to give the same plan.
-fn Flash.restart(edit self) {
-  plan = @plan()
-  start = @elapsed()
-  var taken = @take_chip()
-  expect taken.elapsed() == start
-  self = Flash.reopen(edit taken, plan.capacity)
-  expect @plan() == plan and @elapsed() - start <= plan.max_reopening
-}
-
-test "a reopened chip has its pages" {
-  var flash = after_eight_writes()
-  flash.cut_power(each(0s, 1us))
-  flash.restart()
-  expect flash.elapsed() == 1600us + 25us * 12
-  expect flash.values() == [7, 8, 3, 4, 5, 6]
-}
-
-test "taking the chip cuts the power, and reopening moves the chip into the new layer" {
-  var flash = after_eight_writes()
-  var taken = flash.take_chip()
-  flash.cut_power(1h)
-  expect flash.write(0, [9]) fails PowerLost {}
-  expect flash.read(0) fails PowerLost {}
-  expect flash.elapsed() == 1600us and not flash.has_chip() and taken.is_present()
-
-  var reopened = Flash.reopen(edit taken, 6)
-  expect reopened.has_chip() and not taken.is_present()
-  expect reopened.values() == [7, 8, 3, 4, 5, 6]
-}
-
-test "a write that's cut between its copies stays as the first reopening found it" {
-  var flash = after_eight_writes()
-  flash.cut_power(300us)
-  expect flash.write(4, [9]) fails PowerLost {}
-  expect flash.elapsed() == 2025us
-  for _ in 0..2 {
-    flash.restart()
-    expect flash.values() == [7, 8, 3, 4, 9, 6]
-  }
-}
-
-fn with_spoiled_block() -> Flash {
-  var flash = after_eight_writes()
-  expect flash.write(4, [9]) == 650us
-  flash.cut_power(1ms)
-  expect flash.write(2, [10]) fails PowerLost {}
-  expect flash.elapsed() == 3250us
-  flash
-}
-
-test "a layer keeps its delay after a spoiled erase" {
-  var flash = with_spoiled_block()
-  flash.restart()
-  expect flash.values() == [7, 8, 10, 4, 9, 6]
-  for turn in 0..1000 { expect flash.write(turn * turn % 7 % 6, [0]) <= 2200us }
-}
-
-test "a write whose erase ends at the cut succeeds" {
-  var flash = after_eight_writes()
-  flash.write(4, [9])
-  flash.cut_power(2200us)
-  expect flash.write(2, [10]) == 2200us
-  expect flash.read(2) fails PowerLost {}
-  flash.restart()
-  expect flash.values() == [7, 8, 10, 4, 9, 6]
-}
-
-test "a reopening can be cut any number of times" {
-  var flash = with_spoiled_block()
-  var taken = flash.take_chip()
-
-  // It needs twelve reads and an erase. Each of these cuts falls between two reads, or in the
-  // erase.
-  for tries in 0..23 {
-    start = taken.elapsed()
-    expect Flash.reopen(edit taken, 6, cut_after: 100us * tries) fails PowerLost {}
-    expect taken.elapsed() == start + 100us * tries
-  }
-
-  flash = Flash.reopen(edit taken, 6, cut_after: 2300us)
-  flash.restart()
-  expect flash.values() == [7, 8, 10, 4, 9, 6]
-}
-
-test "a cut that a reopening outruns is still waiting afterward" {
-  var flash = after_eight_writes()
-  var taken = flash.take_chip()
-  flash = Flash.reopen(edit taken, 6, cut_after: 25us * 13)
-  expect flash.read(0) == [7]
-  expect flash.read(0) fails PowerLost {}
-}
-
-test "a reopening is refused if a new layer would be, and then for another capacity" {
-  var flash = after_eight_writes()
-  var taken = flash.take_chip()
-  expect Flash.reopen(edit taken, 9, cut_after: 0s) fails :too_little_spare(8)
-  expect Flash.reopen(edit taken, each(5, 6), deadline: 2ms) fails :deadline_too_short(2200us)
-  expect taken.elapsed() == 1600us
-  expect Flash.reopen(edit taken, each(5, 7), cut_after: 50us) fails OtherCapacity { capacity: 6 }
-  expect taken.elapsed() == 1625us
-  flash = Flash.reopen(edit taken, 6)
-  expect flash.values() == [7, 8, 3, 4, 5, 6]
-}
-
-// Returns the chip from a new layer that has had 1 written to page 0.
-fn written_chip(geometry: Geometry, capacity: Capacity) -> Chip {
-  var flash = Flash(geometry, typical, capacity)
-  flash.write(0, [1])
-  flash.take_chip()
-}
-
-test "a reopening with too short a deadline is told its capacity's delay, before any cut" {
-  var taken = written_chip(tiny, 8)
-  for deadline in [2200us, 2874us, 1ms, 0s, -1s] {
-    expect Flash.reopen(edit taken, 8, deadline) fails :deadline_too_short(2875us)
-  }
-
-  expect Flash.reopen(edit taken, 8, 2200us, cut_after: 0s) fails :deadline_too_short(2875us)
-  expect taken.elapsed() == 200us
-  var flash = Flash.reopen(edit taken, 8, 2875us)
-  expect flash.read(0) == [1]
-}
-
-test "the longest run of refusals ends with the chip's pages" {
-  var taken = written_chip(tiny, 8)
-  expect Flash.reopen(edit taken, 9, 1ms) fails :deadline_too_short(2200us)
-  expect Flash.reopen(edit taken, 9, 2200us) fails :too_little_spare(6)
-  expect Flash.reopen(edit taken, 6, 2200us) fails OtherCapacity { capacity: 8 }
-  expect Flash.reopen(edit taken, 8, 2200us) fails :deadline_too_short(2875us)
-  var flash = Flash.reopen(edit taken, 8, 2875us)
-  expect flash.read(0) == [1]
-}
-
-test "a blank chip is refused for its deadline too" {
-  var flash = Flash(tiny, typical, 8)
-  var taken = flash.take_chip()
-  expect Flash.reopen(edit taken, 7, 2200us) fails :deadline_too_short(2875us)
-  expect Flash.reopen(edit taken, 6, 2200us).plan().capacity == 6
-}
-
-test "a deadline is refused before another capacity is" {
-  var taken = written_chip(tiny, 6)
-  expect Flash.reopen(edit taken, 8, 2200us) fails :deadline_too_short(2875us)
-  expect taken.elapsed() == 200us
-  expect Flash.reopen(edit taken, 8, 2875us) fails OtherCapacity { capacity: 6 }
-}
-
 test "a plan or a new layer is offered a smaller capacity, if any meets its deadline" {
   expect Plan(tiny, typical, 8, 2200us) fails :too_little_spare(6)
   expect Flash(tiny, typical, 8, 2200us) fails :too_little_spare(6)
   expect Plan(tiny, typical, 8, 1ms) fails :deadline_too_short(2200us)
   expect Flash(tiny, typical, 8, 1ms) fails :deadline_too_short(2200us)
-}
-
-test "a large chip reopens with the deadline that its refusal names" {
-  var taken = written_chip(Geometry { ..gigabit, page_size: 1 }, 62_403)
-  expect Flash.reopen(edit taken, 62_403, 2500us) fails :deadline_too_short(4225us)
-  var flash = Flash.reopen(edit taken, 62_403, 4225us)
-  expect flash.read(0) == [1]
-}
-
-test "a chip that was never written takes any capacity" {
-  var flash = Flash(tiny, typical, 6)
-  flash.cut_power()
-  expect flash.write(0, [1]) fails PowerLost {}
-  expect flash.elapsed() == 0s
-  var taken = flash.take_chip()
-  flash = Flash.reopen(edit taken, 8)
-  expect flash.plan() == Plan(tiny, typical, 8)
-  expect flash.values() == [none; 8]
-
-  // Reopening it didn't write it either.
-  taken = flash.take_chip()
-  expect Flash.reopen(edit taken, 1).plan().capacity == 1
-}
-
-test "the deadline doesn't apply to the reopening itself" {
-  geometry = Geometry { ..gigabit, page_size: 1 }
-  var flash = Flash(geometry, typical, 58_000, deadline: 2500us)
-  flash.write(57_999, [1])
-  var taken = flash.take_chip()
-  flash = Flash.reopen(edit taken, 58_000, deadline: 2500us)
-  expect flash.elapsed() == 200us + 1_638_400us and flash.read(57_999) == [1]
-}
-
-test "a full chip lives through a cut at any point of a write" {
-  var flash = Flash(tiny, typical, 8)
-  for page in 0..8 { flash.write(page, [0]) }
-  expect flash.plan().max_delay == 2875us and flash.plan().max_reopening == 3175us
-
-  var expected = flash.values()
-  stride = each(0, 1, 3)
-  for turn in 1..=200 {
-    page = turn * stride % 8
-    flash.cut_power(15us * turn)
-    if 15us * turn < 2875us {
-      expect flash.write(page, [u8(turn)]) fails PowerLost {}
-    } else {
-      expect flash.write(page, [u8(turn)]) == 2875us
-    }
-
-    // Its program began before the cut, so the page has its new value either way.
-    expected[page] = turn
-    flash.restart()
-    expect flash.values() == expected
-  }
 }
 
 test "a discarded page reads as one that was never written" {
@@ -355,7 +141,7 @@ test "a discarded page reads as one that was never written" {
   expect delay <= 2200us and flash.elapsed() == 1600us + delay
   expect flash.read(4) is none and not flash.read_into(4, edit buffer)
   expect buffer == [9] and flash.elapsed() == 1600us + delay
-  expect flash.values() == [7, 8, 3, 4, none, 6]
+  expect values(edit flash) == [7, 8, 3, 4, none, 6]
 }
 
 test "a discarded page can be discarded again, and written with any value" {
@@ -380,10 +166,10 @@ test "a page that's discarded midway through cleaning stays empty" {
   var flash = after_eight_writes()
   expect flash.write(4, [9]) == 650us
   expect flash.discard(2) <= 2200us
-  expect flash.values()[2..] == [none, 4, 9, 6]
+  expect values(edit flash)[2..] == [none, 4, 9, 6]
   for turn in 0..1000 {
     expect flash.write(turn % 2, [u8(turn % 256)]) <= 2200us
-    expect flash.values()[2..] == [none, 4, 9, 6]
+    expect values(edit flash)[2..] == [none, 4, 9, 6]
   }
 }
 
@@ -395,8 +181,8 @@ test "a discard is refused for a bad page, and then for a lack of power" {
   expect flash.discard(0) fails PowerLost {}
   expect flash.discard(page) fails :no_such_page(page)
   expect flash.elapsed() == 1600us
-  flash.restart()
-  expect flash.values() == [7, 8, 3, 4, 5, 6]
+  restart(edit flash)
+  expect values(edit flash) == [7, 8, 3, 4, 5, 6]
 }
 
 test "a discard that needs no chip operation needs power too" {
@@ -413,7 +199,7 @@ test "a full chip keeps its delay through writes and discards" {
     expect flash.write((turn + 5) % 8, [u8(turn % 256)]) <= 2875us
   }
 
-  expect flash.values() == [none, 228, 229, 230, 231, 232, none, none]
+  expect values(edit flash) == [none, 228, 229, 230, 231, 232, none, none]
 }
 
 test "a discard lives through cuts, whether or not the old value is still on the chip" {
@@ -421,15 +207,15 @@ test "a discard lives through cuts, whether or not the old value is still on the
   flash.discard(4)
   for _ in 0..each(0..12) { flash.write(0, [7]) }
   for _ in 0..2 {
-    flash.restart()
+    restart(edit flash)
     start = flash.elapsed()
     expect flash.read(4) is none and flash.discard(4) == 0s and flash.elapsed() == start
-    expect flash.values() == [7, 8, 3, 4, none, 6]
+    expect values(edit flash) == [7, 8, 3, 4, none, 6]
   }
 
   flash.write(4, [0])
-  flash.restart()
-  expect flash.values() == [7, 8, 3, 4, 0, 6]
+  restart(edit flash)
+  expect values(edit flash) == [7, 8, 3, 4, 0, 6]
 }
 
 test "a discard that's cut short fails, and has still emptied its page" {
@@ -437,8 +223,8 @@ test "a discard that's cut short fails, and has still emptied its page" {
   flash.cut_power(each(1us, 200us, 425us))
   expect flash.discard(4) fails PowerLost {}
   expect flash.discard(4) fails PowerLost {}
-  flash.restart()
-  expect flash.values() == [7, 8, 3, 4, none, 6]
+  restart(edit flash)
+  expect values(edit flash) == [7, 8, 3, 4, none, 6]
 }
 
 test "a discard succeeds if its last copy begins before the cut" {
@@ -451,22 +237,6 @@ test "a discard returns its own time once the clock has stopped" {
   var flash = after_eight_writes()
   page_log.set_clock(edit flash.log, chip.clock_limit)
   expect flash.discard(4) == 650us and flash.elapsed() == chip.clock_limit
-}
-
-test "a chip keeps its capacity once every page is discarded, but a discard doesn't give it one" {
-  var flash = Flash(tiny, typical, 6)
-  flash.discard(0)
-  var taken = flash.take_chip()
-  flash = Flash.reopen(edit taken, 8)
-  for _ in 0..each(1, 20) {
-    flash.write(0, [1])
-    flash.discard(0)
-  }
-
-  taken = flash.take_chip()
-  expect Flash.reopen(edit taken, 6) fails OtherCapacity { capacity: 8 }
-  flash = Flash.reopen(edit taken, 8)
-  expect flash.values() == [none; 8]
 }
 
 type Side = Int where 2 <= it <= 12
@@ -525,14 +295,14 @@ test "any chip agrees with a plain list, through cuts in writes, discards and re
 
     // The call that was cut short may leave either value, and from now on the page has to keep it.
     var reader = copy flash
-    reader.restart()
-    found = reader.values()
+    restart(edit reader)
+    found = values(edit reader)
     if found[page] == value { model[page] = value }
     expect found == model
   }
 
-  flash.restart()
-  expect flash.values() == model
+  restart(edit flash)
+  expect values(edit flash) == model
 }
 
 test "any chip reopens with its pages after at most four refusals are followed" (
@@ -546,7 +316,7 @@ test "any chip reopens with its pages after at most four refusals are followed" 
   var rng = random.new(seed)
   var flash = Flash(geometry, timings, 1 + rng.below(largest))
   for page in 0..flash.plan().capacity { flash.write(page, [u8(page)]) }
-  expected = flash.values()
+  expected = values(edit flash)
 
   // The deadlines that matter are on each side of some capacity's delay.
   delay = Plan(geometry, timings, 1 + rng.below(largest)).max_delay
@@ -568,5 +338,5 @@ test "any chip reopens with its pages after at most four refusals are followed" 
     }
   }
 
-  expect flash.values() == expected
+  expect values(edit flash) == expected
 }
