@@ -1,6 +1,6 @@
 type Step = push(u8) | pop
 
-test "it agrees with a plain list" (steps: List<Step>) {
+test "a block queue agrees with a plain list" (steps: List<Step>) {
   var queue = BlockQueue.of_all(3)
   var model: List<Int> = [0, 1, 2]
   for step in steps {

@@ -111,14 +111,14 @@ test "every capacity keeps its delay and its data" {
   }
 }
 
-test "so does a chip with a real one's blocks and timings" {
+test "a chip with a real one's blocks and timings keeps its delay and its data" {
   var log = new_log(Geometry { ..gigabit, page_size: 4 }, typical, 58_311)
   compare_with_list(edit log, :scattered, 1)
 }
 
 type Side = Int where 2 <= it <= 20
 
-test "so does any chip" (
+test "any chip keeps its delay and its data" (
   blocks: Side,
   pages_per_block: Side,
   timings: Timings,
@@ -199,21 +199,30 @@ fn PageLog.addressed_values(self) -> List<u8?> {
 // Every operation takes at least this long, so cuts that are this far apart reach all of them.
 const between_cuts = 3us
 
-// Returns each way that a write or a discard, or a reopening if the power is off, can end.
-fn PageLog.successors(self, has_discards: Bool) -> List<PageLog> {
-  var found = List<PageLog>()
-  values = @addressed_values()
-  cuts = List.filled_by(@plan.max_delay / between_cuts + 2, steps => between_cuts * steps)
-  if not @chip.has_power() {
-    for cut in cuts {
-      next = (copy self).reopened(@chip.timings.read * @chip.geometry.pages() + cut)
-      expect next.addressed_values() == values
-      found.push(next)
-    }
+// The times for a cut, from 0s to just past the delay.
+fn PageLog.cuts_to_try(self) -> List<Duration> {
+  List.filled_by(@plan.max_delay / between_cuts + 2, steps => between_cuts * steps)
+}
 
-    return found
+// Checks that a reopening keeps every page, wherever its cleaning is cut. Returns each outcome.
+fn PageLog.check_every_reopening(self) -> List<PageLog> {
+  var outcomes = List<PageLog>()
+  values = @addressed_values()
+  for cut in @cuts_to_try() {
+    next = (copy self).reopened(@chip.timings.read * @chip.geometry.pages() + cut)
+    expect next.addressed_values() == values
+    outcomes.push(next)
   }
 
+  outcomes
+}
+
+// Checks that a write or a discard keeps the delay, and changes just its own page, wherever it's
+// cut once it has begun. Returns each outcome.
+fn PageLog.check_every_write(self, has_discards: Bool) -> List<PageLog> {
+  var outcomes = List<PageLog>()
+  values = @addressed_values()
+  cuts = @cuts_to_try()
   for page in 0..@plan.capacity {
     var choices: List<u8?> = [(values[page] else 0) +% 1]
     if has_discards and values[page] is not none { choices.push(none) }
@@ -231,22 +240,29 @@ fn PageLog.successors(self, has_discards: Bool) -> List<PageLog> {
 
         expect next.chip.elapsed - @chip.elapsed <= @plan.max_delay
         expect next.addressed_values() == expected
-        found.push(next)
+        outcomes.push(next)
       }
     }
   }
 
-  found
+  outcomes
 }
 
-fn try_every_series(blocks: Size, pages_per_block: Size, erase: Duration, has_discards: Bool) {
+// Makes those checks in every state that a chip can reach, at each capacity.
+fn check_every_series(blocks: Size, pages_per_block: Size, erase: Duration, has_discards: Bool) {
   geometry = Geometry { blocks, pages_per_block, page_size: 1 }
   timings = Timings { ..quick_erase, erase }
   for capacity in 1..=geometry.pages() - pages_per_block {
     var seen = Set<(Bool, List<Int>)>()
     var pending: List<PageLog> = [new_log(geometry, timings, capacity)]
     while pending.pop() is some(log) {
-      for next in take log.successors(has_discards) {
+      outcomes = if log.chip.has_power() {
+        log.check_every_write(has_discards)
+      } else {
+        log.check_every_reopening()
+      }
+
+      for next in take outcomes {
         var running = next
         if running.chip.has_power() { running.chip.restore_power(none) }
         if seen.add((running.chip.has_power(), running.state())) { pending.push(running) }
@@ -257,11 +273,11 @@ fn try_every_series(blocks: Size, pages_per_block: Size, erase: Duration, has_di
 
 test "on a tiny chip, no series of writes, cuts and reopenings loses a page or breaks a bound" {
   (blocks, pages_per_block) = each((2, 1), (4, 1), (2, 5), (3, 3), (4, 2))
-  try_every_series(blocks, pages_per_block, each(4us, 9us), has_discards: false)
+  check_every_series(blocks, pages_per_block, each(4us, 9us), has_discards: false)
 }
 
-// Each live page may now be a tombstone or not, so there are far more states for a chip's size.
-test "nor does one with discards, or bring a discarded page back" {
+// Each live page may be a tombstone or not, so there are far more states for a chip's size.
+test "on a tiny chip, no series with discards loses a page, brings one back or breaks a bound" {
   (blocks, pages_per_block) = each((2, 1), (4, 1), (2, 4), (3, 2))
-  try_every_series(blocks, pages_per_block, each(4us, 9us), has_discards: true)
+  check_every_series(blocks, pages_per_block, each(4us, 9us), has_discards: true)
 }

@@ -1,7 +1,7 @@
 type Page = Int where 0 <= it < 4
 type Address = Int where 0 <= it < 6
 
-test "it agrees with a plain list of addresses" (moves: List<(Page, Address)>) {
+test "a page map agrees with a plain list of addresses" (moves: List<(Page, Address)>) {
   var map = PageMap(Geometry { blocks: 3, pages_per_block: 2, page_size: 1 }, 4)
   var model: List<Int?> = [none, none, none, none]
   for (page, address) in moves {

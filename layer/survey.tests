@@ -20,7 +20,7 @@ fn used_chip() -> Chip {
   used
 }
 
-test "it finds each page's latest value and each block's room, in one read for each page" {
+test "a survey finds each page's latest value and each block's room, in one read for each page" {
   var used = used_chip()
   start = used.elapsed
   found = Survey(edit used, 3)
@@ -39,12 +39,12 @@ test "a tombstone can be a page's latest value, or be replaced like any other" {
   expect found.tombstones == List.filled_by(12, address => address is 7 | 8)
 }
 
-test "it refuses a chip that was written with another capacity" {
+test "a survey refuses a chip that was written with another capacity" {
   var used = used_chip()
   expect Survey(edit used, each(1, 2, 4)) fails OtherCapacity { capacity: 3 }
 }
 
-test "it needs power for every look" {
+test "a survey needs power for every look" {
   var used = used_chip()
   used.cut_power(25us * 11)
   expect Survey(edit used, 3) fails PowerLost {}

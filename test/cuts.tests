@@ -17,7 +17,7 @@ test "after a cut, reads and writes fail, but a bad request is named first" {
   expect flash.elapsed() == 1600us and buffer == [9, 9]
 }
 
-test "a read that needs no chip operation fails too" {
+test "after a cut, a read fails even if its page holds nothing" {
   var flash = Flash(tiny, typical, 6)
   flash.cut_power()
   expect flash.read(0) fails PowerLost {}

@@ -65,7 +65,7 @@ test "a discard is refused for a bad page, and then for a lack of power" {
   expect values(edit flash) == [7, 8, 3, 4, 5, 6]
 }
 
-test "a discard that needs no chip operation needs power too" {
+test "after a cut, a discard fails even if its page holds nothing" {
   var flash = Flash(tiny, typical, 6)
   flash.cut_power()
   expect flash.discard(0) fails PowerLost {}

@@ -35,7 +35,7 @@ test "a reopening with too short a deadline is told its capacity's delay, before
   expect flash.read(0) == [1]
 }
 
-test "a blank chip is refused for its deadline too" {
+test "a reopening is refused for its deadline even if the chip is blank" {
   var flash = Flash(tiny, typical, 8)
   var taken = flash.take_chip()
   expect Flash.reopen(edit taken, 7, 2200us) fails :deadline_too_short(2875us)
