@@ -72,6 +72,13 @@ test "a bad request changes nothing and takes no time" {
   expect flash.read(0) == "rain".bytes
 }
 
+test "a bad page is named before a bad size" {
+  var flash = after_eight_writes(), empty = List<u8>()
+  expect flash.write(6, [9, 9]) fails :no_such_page(6)
+  expect flash.read_into(-1, edit empty) fails :no_such_page(-1)
+  expect flash.elapsed() == 1600us
+}
+
 expect "{BadRequest.no_such_page(8)}" == "page 8 is outside the capacity"
 expect "{BadRequest.wrong_size(5)}" == "a buffer of 5 bytes isn't the size of a page"
 

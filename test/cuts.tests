@@ -38,6 +38,16 @@ test "a write fails if one of its copies would begin at or after the cut" {
   expect flash.elapsed() == clock
 }
 
+test "a call on a page that holds nothing brings a waiting cut no nearer" {
+  var flash = Flash(tiny, typical, 6)
+  flash.write(0, [1])
+  flash.cut_power(1us)
+  expect flash.read(5) is none and flash.discard(5) == 0s
+  expect flash.read(0) == [1] and flash.elapsed() == 225us
+  expect flash.read(5) fails PowerLost {}
+  expect flash.discard(5) fails PowerLost {}
+}
+
 test "a later cut replaces one that's waiting, but not one that has come" {
   var flash = Flash(tiny, typical, 6)
   flash.cut_power(each(1us, 1h))

@@ -1,6 +1,6 @@
 // Discarding a page, with the power on and through cuts.
 
-import steadyflash { Flash, PowerLost }
+import steadyflash { Flash, Geometry, PowerLost }
 import /layer/fixtures { tiny, typical }
 import ./helpers { after_eight_writes, restart, values }
 
@@ -86,6 +86,17 @@ test "a discard that's cut short fails, and has still emptied its page" {
   expect values(edit flash) == [7, 8, 3, 4, none, 6]
 }
 
+test "a discard whose erase is spoiled fails, and has still emptied its page" {
+  var flash = after_eight_writes()
+  flash.write(4, [9])
+  flash.cut_power(1ms)
+  expect flash.discard(2) fails PowerLost {}
+  expect flash.elapsed() == 3250us
+  restart(edit flash)
+  expect flash.elapsed() == 5550us
+  expect values(edit flash) == [7, 8, none, 4, 9, 6]
+}
+
 test "a discard lives through cuts, whether or not the old value is still on the chip" {
   var flash = after_eight_writes()
   flash.discard(4)
@@ -100,4 +111,21 @@ test "a discard lives through cuts, whether or not the old value is still on the
   flash.write(4, [0])
   restart(edit flash)
   expect values(edit flash) == [7, 8, 3, 4, 0, 6]
+}
+
+test "the smallest chip has one page, which can be overwritten, discarded and reopened" {
+  geometry = Geometry { blocks: 2, pages_per_block: 1, page_size: 1 }
+  expect Flash(geometry, typical, 2) fails :too_little_spare(1)
+  var flash = Flash(geometry, typical, 1)
+  plan = flash.plan()
+  expect plan.max_delay == 2200us and plan.copies_per_write == 0 and plan.max_reopening == 2250us
+
+  expect flash.write(0, [1]) == 200us
+  expect flash.write(0, [2]) == 2200us
+  expect flash.discard(0) == 2200us
+  expect flash.discard(0) == 0s
+
+  start = flash.elapsed()
+  restart(edit flash)
+  expect flash.elapsed() - start == 50us and flash.read(0) is none
 }

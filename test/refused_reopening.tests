@@ -56,6 +56,23 @@ test "a deadline is refused before another capacity is" {
   expect Flash.reopen(edit taken, 8, 2875us) fails OtherCapacity { capacity: 6 }
 }
 
+test "a cut that comes before another capacity is found is reported as lost power" {
+  var flash = after_eight_writes()
+  flash.write(4, [9])
+  flash.write(2, [10])
+  var taken = flash.take_chip()
+  expect taken.elapsed() == 4450us
+
+  // The first block is blank, so it's the fifth read that finds the capacity.
+  expect Flash.reopen(edit taken, 5, cut_after: 100us) fails PowerLost {}
+  expect taken.elapsed() == 4550us
+  expect Flash.reopen(edit taken, 5, cut_after: 101us) fails OtherCapacity { capacity: 6 }
+  expect taken.elapsed() == 4675us
+  flash = Flash.reopen(edit taken, 6)
+  expect flash.elapsed() == 4975us
+  expect values(edit flash) == [7, 8, 10, 4, 9, 6]
+}
+
 test "a chip that was never written takes any capacity" {
   var flash = Flash(tiny, typical, 6)
   flash.cut_power()
