@@ -153,7 +153,7 @@ These hold for every chip, every accepted capacity and every order of calls, if 
 - They're about the simulated chip. Half-programmed pages, wear and bad blocks aren't simulated.
 - Only the chip's work counts as simulated time. Nothing is proved about real time. A write that copies may look through a whole block's entries in memory to find a live page, so its real time can grow with the pages in a block.
 - The chip's clock stops after about 36,000 simulated years. From then on nothing adds to `elapsed()`. All else still holds: a write or discard still returns its own time, and a cut still comes when it's due.
-- No claim says that a reopening learns only by reading. That rests on the chip's contents being private to layer/chip.stet.
+- No claim says that a reopening learns only by reading. That rests on the chip's contents being private to layer/nand.stet.
 - The ranges of a geometry, a timing and a capacity are checked at run time, where your code makes them.
 - A chip that's too large for the machine's memory isn't refused. The program runs out of memory.
 

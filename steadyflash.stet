@@ -3,22 +3,19 @@
 
 pub module
 
-import ./layer/chip { micros_of_work }
+import ./layer/nand { Nand, micros_of_work }
 import ./layer/page_log { PageLog, numbers_ran_out }
 import ./layer/plan { is_reopening_refusal, plan_reopening }
 import ./layer/survey { Survey }
 
-pub type Geometry = chip.Geometry
-pub type Timings = chip.Timings
-pub type OperationTime = chip.OperationTime
-pub type PowerLost = chip.PowerLost
+pub type Geometry = nand.Geometry
+pub type Timings = nand.Timings
+pub type OperationTime = nand.OperationTime
+pub type PowerLost = nand.PowerLost
 pub type Capacity = plan.Capacity
 pub type Plan = plan.Plan
 pub type Refusal = plan.Refusal
 pub type OtherCapacity = survey.OtherCapacity
-
-// The chip itself, whose operations callers mustn't reach.
-type Nand = chip.Chip
 
 pub type BadRequest = no_such_page(Int) | wrong_size(Size)
 
@@ -31,13 +28,14 @@ BadRequest is Shown {
   }
 }
 
-// A chip that has been taken from its layer. It's all that survives a cut.
+// A chip that has been taken from its layer. It's all that survives a cut. It keeps the Nand's
+// operations out of a caller's reach.
 pub type Chip {
   nand: Nand,
   // The layer's state when the chip was taken. It's never built, and only the proofs can see it.
   last: ProofOnly<PageLog>,
 }
-  claim if @nand.is_present() { @nand.has_same_cells(@last.chip) }
+  claim if @nand.is_present() { @nand.has_same_cells(@last.nand) }
   claim @last.is_recoverable() and has_usual_plan(@last)
 
 // The chip's clock.
@@ -64,7 +62,7 @@ pub fn Flash.new(
   claim succeeds == (Plan(geometry, timings, capacity, deadline) succeeds)
   claim if succeeds { result.plan() == Plan(geometry, timings, capacity, deadline) }
   claim if succeeds {
-    result.log.chip.geometry == geometry and result.log.chip.timings == timings
+    result.log.nand.geometry == geometry and result.log.nand.timings == timings
   }
 
   claim if succeeds {
@@ -130,8 +128,8 @@ pub fn Flash.reopen(
   claim if succeeds {
     result.plan() == Plan(geometry, timings, capacity, deadline)
       and result.has_chip()
-      and result.log.chip.geometry == geometry
-      and result.log.chip.timings == timings
+      and result.log.nand.geometry == geometry
+      and result.log.nand.timings == timings
   }
 
   claim from.nand.geometry == geometry and from.nand.timings == timings
@@ -158,7 +156,7 @@ pub fn Flash.reopen(
   found = Survey(edit from.nand, capacity)
   var log = PageLog.resume(from.nand.take_out(), accepted, found, from.last)
   _ = log.catch_up() catch cut {
-    from = Chip { last: proof_only(log), nand: log.take_chip() }
+    from = Chip { last: proof_only(log), nand: log.take_nand() }
     fail cut
   }
 
@@ -168,11 +166,11 @@ pub fn Flash.reopen(
 // The capacity, the copies that a write carries and the guaranteed delay. They never change.
 pub fn Flash.plan(self) -> Plan { @log.plan }
 
-pub fn Flash.page_size(self) -> Size { @log.chip.geometry.page_size }
+pub fn Flash.page_size(self) -> Size { @log.nand.geometry.page_size }
 
 // The chip's clock, which is the simulated time that all its work so far has taken. It stops at
 // about 36,000 years.
-pub fn Flash.elapsed(self) -> Duration { @log.chip.elapsed }
+pub fn Flash.elapsed(self) -> Duration { @log.nand.elapsed }
 
 // Cuts the power now, or after this much more time on the chip's clock. It replaces any cut that's
 // still waiting.
@@ -191,14 +189,14 @@ pub fn Flash.take_chip(edit self) -> Chip {
   claim never panics
   claim not @has_power() and result.is_present()
   claim result.elapsed() == (old self).elapsed() and @elapsed() == (old self).elapsed()
-  claim result.nand.has_same_cells(old @log.chip)
+  claim result.nand.has_same_cells(old @log.nand)
   claim every page: Int { result.contents(page) == (old self).contents(page) }
   claim result.accepts(@plan().capacity)
 
-  Chip { last: proof_only(@log), nand: @log.take_chip() }
+  Chip { last: proof_only(@log), nand: @log.take_nand() }
 }
 
-pub fn Flash.has_chip(self) -> Bool { @log.chip.is_present() }
+pub fn Flash.has_chip(self) -> Bool { @log.nand.is_present() }
 
 // Returns what was last written to a page, or none if nothing has been or it was discarded since.
 pub fn Flash.read(edit self, page: Int) -> List<u8>? fails BadRequest | PowerLost {
@@ -250,17 +248,17 @@ pub fn Flash.write(edit self, page: Int, contents: [u8]) -> ignorable Duration
   claim if fails BadRequest(reason) { @is_true_reason(reason, page, contents.size) }
   claim if not is_begun { fails and identical(self, old self) }
   claim if is_begun and fails {
-    @log.chip.was_cut_within(old @log.chip, @plan().max_delay.micros())
+    @log.nand.was_cut_within(old @log.nand, @plan().max_delay.micros())
   }
 
-  claim if succeeds { @log.chip.has_taken(old @log.chip, result.micros()) }
+  claim if succeeds { @log.nand.has_taken(old @log.nand, result.micros()) }
   claim if succeeds {
     @elapsed() == (old self).elapsed() + result and result <= @plan().max_delay
   }
 
   // It can't look quicker than it was: all of the chip's work is in the time that it returns.
   claim if succeeds {
-    result >= @log.chip.timings.program and result.micros() == micros_of_work(@log.chip.timings)
+    result >= @log.nand.timings.program and result.micros() == micros_of_work(@log.nand.timings)
   }
 
   // That work is one program, and no more cleaning than the plan says.
@@ -295,16 +293,16 @@ pub fn Flash.discard(edit self, page: Int) -> ignorable Duration fails BadReques
   claim if is_allowed and not is_begun { succeeds and result == 0s }
   claim if not is_begun { identical(self, old self) }
   claim if is_begun and fails {
-    @log.chip.was_cut_within(old @log.chip, @plan().max_delay.micros())
+    @log.nand.was_cut_within(old @log.nand, @plan().max_delay.micros())
   }
 
-  claim if succeeds { @log.chip.has_taken(old @log.chip, result.micros()) }
+  claim if succeeds { @log.nand.has_taken(old @log.nand, result.micros()) }
   claim if succeeds {
     @elapsed() == (old self).elapsed() + result and result <= @plan().max_delay
   }
 
   // The time that it returns is all of the chip's work, which is no more than a write's.
-  claim if succeeds { result.micros() == micros_of_work(@log.chip.timings) }
+  claim if succeeds { result.micros() == micros_of_work(@log.nand.timings) }
   claim Nand.program.calls.size == Int(is_begun) and Nand.erase.calls.size <= 1
   claim Nand.read never called and Nand.look never called
   claim Nand.copy_page.calls.size
@@ -323,7 +321,7 @@ pub fn Flash.discard(edit self, page: Int) -> ignorable Duration fails BadReques
 fn Flash.check_request(self, page: Int, size: Size) fails BadRequest | PowerLost {
   if not 0 <= page < @log.plan.capacity { fail :no_such_page(page) }
   if size != @page_size() { fail :wrong_size(size) }
-  if not @log.chip.has_power() { fail PowerLost {} }
+  if not @log.nand.has_power() { fail PowerLost {} }
 }
 
 // What `read` would return, for use in claims.
@@ -350,7 +348,7 @@ pub spec fn Chip.accepts(self, capacity: Capacity) -> Bool {
 
 // Whether a log's plan is the one that its capacity always gets, which a reopening relies on.
 spec fn has_usual_plan(log: PageLog) -> Bool {
-  is_usual(log.plan, log.chip.geometry, log.chip.timings)
+  is_usual(log.plan, log.nand.geometry, log.nand.timings)
 }
 
 // This is opaque to keep the plan's arithmetic out of the proofs that only pass a plan along.
@@ -372,9 +370,9 @@ proof fn plan_is_usual(
 }
 
 // The time until a cut, if one is waiting, and 0s once it has come.
-pub spec fn Flash.power_left(self) -> Duration? { @log.chip.power_left }
+pub spec fn Flash.power_left(self) -> Duration? { @log.nand.power_left }
 
-pub spec fn Flash.has_power(self) -> Bool { @log.chip.has_power() }
+pub spec fn Flash.has_power(self) -> Bool { @log.nand.has_power() }
 
 pub spec fn Flash.is_good_request(self, page: Int, size: Int) -> Bool {
   0 <= page < @plan().capacity and size == @page_size()
@@ -391,6 +389,6 @@ pub spec fn Flash.is_true_reason(self, reason: BadRequest, page: Int, size: Int)
 // Whether one chip read has gone by, or no time if the page holds nothing, and nothing but the
 // clock has changed. That leaves no room for any cleaning.
 pub spec fn Flash.has_only_read(self, before: Flash, page: Int) -> Bool {
-  time = if before.contents(page) is none { 0s } else { @log.chip.timings.read }
+  time = if before.contents(page) is none { 0s } else { @log.nand.timings.read }
   @elapsed() == before.elapsed() + time and @log.has_only_aged(before.log, time)
 }

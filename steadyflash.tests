@@ -84,21 +84,21 @@ expect "{BadRequest.wrong_size(5)}" == "a buffer of 5 bytes isn't the size of a 
 
 test "a write returns its own time as the clock stops, and after that" {
   var flash = Flash(small, quick_erase, 16)
-  page_log.set_clock(edit flash.log, chip.clock_limit - each(0us, 1us, 60us))
+  page_log.set_clock(edit flash.log, nand.clock_limit - each(0us, 1us, 60us))
   for page in 0..16 { expect flash.write(page, "rain") == 3us }
   expect flash.write(0, "hail") == 35us
-  expect flash.elapsed() == chip.clock_limit
+  expect flash.elapsed() == nand.clock_limit
 }
 
 test "a discard returns its own time once the clock has stopped" {
   var flash = after_eight_writes()
-  page_log.set_clock(edit flash.log, chip.clock_limit)
-  expect flash.discard(4) == 650us and flash.elapsed() == chip.clock_limit
+  page_log.set_clock(edit flash.log, nand.clock_limit)
+  expect flash.discard(4) == 650us and flash.elapsed() == nand.clock_limit
 }
 
 test "a cut comes on time even once the clock has stopped" {
   var flash = Flash(tiny, typical, 6)
-  page_log.set_clock(edit flash.log, chip.clock_limit - each(0us, 100us))
+  page_log.set_clock(edit flash.log, nand.clock_limit - each(0us, 100us))
   flash.cut_power(400us)
   flash.write(0, [1])
   flash.write(0, [2])

@@ -1,6 +1,6 @@
 // The chips and timings that the tests share.
 
-import ./chip { Geometry, Timings }
+import ./nand { Geometry, Timings }
 
 pub const tiny = Geometry { blocks: 3, pages_per_block: 4, page_size: 1 }
 pub const small = Geometry { blocks: 3, pages_per_block: 8, page_size: 4 }

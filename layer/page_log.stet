@@ -14,14 +14,14 @@
 part page_log_lemmas
 
 import ./block_queue { BlockQueue }
-import ./chip { Chip, Geometry, PowerLost, Spare, Tally, Timings, micros_of_work }
+import ./nand { Nand, Geometry, PowerLost, Spare, Tally, Timings, micros_of_work }
 import ./page_map { PageMap, addresses_decide_counts, count_finds_pages, some_block_is_sparse }
 import ./plan { Plan, keeps_up }
 import ./survey { Survey }
 
 pub type PageLog {
   pub readonly plan: Plan,
-  pub readonly chip: Chip,
+  pub readonly nand: Nand,
   map: PageMap,
   // How many more pages each block can take. The chip could only tell us by reading them.
   rooms: List<u32>,
@@ -39,48 +39,48 @@ pub type PageLog {
   // The sequence number for the next page that's programmed.
   sequence: Int = 0,
 }
-  claim @plan.suits(@chip.geometry, @chip.timings)
-  claim @map.geometry == @chip.geometry and @map.capacity() == @plan.capacity
-  claim @rooms.size == @chip.geometry.blocks and @tombstones.size == @chip.geometry.pages()
-  claim every block, room in @rooms { room == @chip.room(block) }
+  claim @plan.suits(@nand.geometry, @nand.timings)
+  claim @map.geometry == @nand.geometry and @map.capacity() == @plan.capacity
+  claim @rooms.size == @nand.geometry.blocks and @tombstones.size == @nand.geometry.pages()
+  claim every block, room in @rooms { room == @nand.room(block) }
   claim every block, room in @rooms {
-    block == @open or room == 0 or room == @chip.geometry.pages_per_block
+    block == @open or room == 0 or room == @nand.geometry.pages_per_block
   }
-  claim @open < @chip.geometry.blocks and @victim < @chip.geometry.blocks
-  claim @candidates.capacity() == @chip.geometry.blocks
+  claim @open < @nand.geometry.blocks and @victim < @nand.geometry.blocks
+  claim @candidates.capacity() == @nand.geometry.blocks
   claim @victim == @open or @map.live[@victim] <= @plan.max_live
-  claim @victim == @open or @victim * @chip.geometry.pages_per_block <= @cursor
+  claim @victim == @open or @victim * @nand.geometry.pages_per_block <= @cursor
   claim are_candidates(@candidates.items(), @map.live, @plan.max_live, @open, @victim)
   claim every page in 0..@plan.capacity {
     if @map.address_of(page) is some(address) {
-      @chip.spare_at(address) is some(spare)
+      @nand.spare_at(address) is some(spare)
         and spare.page == page
         and if @victim != @open and @map.is_in_block(page, @victim) { @cursor <= address }
     }
   }
   // The chip alone says which value of each page is the latest.
-  claim 0 <= @sequence <= @chip.programs.count
-  claim every address in 0..@chip.geometry.pages() {
-    if @chip.spare_at(address) is some(spare) {
+  claim 0 <= @sequence <= @nand.programs.count
+  claim every address in 0..@nand.geometry.pages() {
+    if @nand.spare_at(address) is some(spare) {
       spare.capacity == @plan.capacity
         and spare.is_tombstone == @tombstones[address]
         and spare.sequence < @sequence
         and @map.address_of(spare.page) is some(latest)
-        and (latest == address or spare.sequence < @chip.sequence_at(latest))
+        and (latest == address or spare.sequence < @nand.sequence_at(latest))
     }
   }
 
 pub fn PageLog.new(geometry: Geometry, timings: Timings, plan: Plan) -> PageLog {
   proved require plan.suits(geometry, timings)
-  claim result.plan == plan and result.chip.geometry == geometry and result.chip.timings == timings
-  claim result.is_ready() and result.chip.power_left is none and result.chip.elapsed == 0s
+  claim result.plan == plan and result.nand.geometry == geometry and result.nand.timings == timings
+  claim result.is_ready() and result.nand.power_left is none and result.nand.elapsed == 0s
   claim every page in 0..plan.capacity { result.contents(page) is none }
 
   var candidates = BlockQueue.of_all(u32(geometry.blocks))
   open = candidates.pop()
   PageLog {
     plan,
-    chip: Chip(geometry, timings),
+    nand: Nand(geometry, timings),
     map: PageMap(geometry, plan.capacity),
     rooms: List.filled(geometry.blocks, u32(geometry.pages_per_block)),
     tombstones: List.filled(geometry.pages(), false),
@@ -93,23 +93,23 @@ pub fn PageLog.new(geometry: Geometry, timings: Timings, plan: Plan) -> PageLog 
 // Returns the log for a chip that has just been surveyed. It has to catch up before any write.
 // `last` is the log that the cut ended, which only the proofs can see.
 pub fn PageLog.resume(
-  take chip: Chip,
+  take nand: Nand,
   plan: Plan,
   take found: Survey,
   last: ProofOnly<PageLog>,
 ) -> PageLog {
-  proved require chip.has_same_cells(last.chip), last.is_recoverable()
-  proved require plan.suits(chip.geometry, chip.timings), found.describes(chip, plan.capacity)
+  proved require nand.has_same_cells(last.nand), last.is_recoverable()
+  proved require plan.suits(nand.geometry, nand.timings), found.describes(nand, plan.capacity)
   proved require if plan.capacity == last.plan.capacity { plan == last.plan }
   claim never panics
-  claim result.plan == plan and identical(result.chip, chip) and result.can_catch_up()
+  claim result.plan == plan and identical(result.nand, nand) and result.can_catch_up()
   claim every page: Int { result.contents(page) == last.contents(page) }
   claim result.is_written() == last.is_written()
   claim if last.is_written() { result.plan == last.plan }
 
-  proof survey_finds_same_pages(last, chip, found, plan.capacity)
+  proof survey_finds_same_pages(last, nand, found, plan.capacity)
   Survey { map, rooms, tombstones, sequence } = take found
-  geometry = chip.geometry
+  geometry = nand.geometry
 
   // The emptiest block is at least as quick to clean as the victim that the cut interrupted. Only
   // the open block can be partly filled, and if none is, a full one can stand in for it.
@@ -132,7 +132,7 @@ pub fn PageLog.resume(
   }
 
   cursor = victim * geometry.pages_per_block
-  PageLog { plan, chip, map, rooms, tombstones, open, victim, cursor, candidates, sequence }
+  PageLog { plan, nand, map, rooms, tombstones, open, victim, cursor, candidates, sequence }
 }
 
 fn ranked_blocks(geometry: Geometry, rooms: [u32], live: [u32]) -> List<Int> {
@@ -153,13 +153,13 @@ fn rank(geometry: Geometry, room: u32, live: u32) -> Int {
   if room == geometry.pages_per_block { -1 } else if room == 0 { live } else { Int.max_value() }
 }
 
-pub fn PageLog.cut_power(edit self, after: Duration) { @chip.cut_power(after) }
+pub fn PageLog.cut_power(edit self, after: Duration) { @nand.cut_power(after) }
 
-pub fn PageLog.take_chip(edit self) -> Chip {
+pub fn PageLog.take_nand(edit self) -> Nand {
   claim never panics
-  claim identical(result, old @chip)
+  claim identical(result, old @nand)
 
-  @chip.take_out()
+  @nand.take_out()
 }
 
 // Returns none if the page was never written, or has been discarded.
@@ -173,8 +173,8 @@ pub fn PageLog.address_of_contents(self, page: Size) -> Size? {
 
 // Returns false if the page holds nothing.
 pub fn PageLog.read(edit self, page: Size, edit buffer: [u8]) -> Bool fails PowerLost {
-  require page < @plan.capacity, buffer.size == @chip.geometry.page_size
-  proved require @is_ready(), @chip.has_power()
+  require page < @plan.capacity, buffer.size == @nand.geometry.page_size
+  proved require @is_ready(), @nand.has_power()
   claim never panics
   claim succeeds
     and if @contents(page) is some(stored) {
@@ -184,10 +184,10 @@ pub fn PageLog.read(edit self, page: Size, edit buffer: [u8]) -> Bool fails Powe
     }
 
   claim @is_ready() and @has_same_pages(old self)
-  claim succeeds and @has_only_aged(old self, if result { @chip.timings.read } else { 0s })
+  claim succeeds and @has_only_aged(old self, if result { @nand.timings.read } else { 0s })
 
   address = @address_of_contents(page) else return false
-  @chip.read(address, edit buffer)
+  @nand.read(address, edit buffer)
   true
 }
 
@@ -195,25 +195,25 @@ pub fn PageLog.read(edit self, page: Size, edit buffer: [u8]) -> Bool fails Powe
 // added up here, since the chip's clock may have stopped.
 pub fn PageLog.write(edit self, page: Size, contents: [u8]?) -> ignorable Duration fails PowerLost {
   require page < @plan.capacity
-  require if contents is some(bytes) { bytes.size == @chip.geometry.page_size }
-  proved require @is_ready(), @chip.has_power()
+  require if contents is some(bytes) { bytes.size == @nand.geometry.page_size }
+  proved require @is_ready(), @nand.has_power()
   claim never panics except [numbers_ran_out]
   claim @has_written(old self, page, contents) and @is_recoverable()
-  claim if fails { @chip.was_cut_within(old @chip, @plan.max_delay.micros()) }
+  claim if fails { @nand.was_cut_within(old @nand, @plan.max_delay.micros()) }
   claim if succeeds { @is_ready() and result <= @plan.max_delay }
   claim if succeeds {
-    result.micros() == micros_of_work(@chip.timings) and @has_taken(old self, result.micros())
+    result.micros() == micros_of_work(@nand.timings) and @has_taken(old self, result.micros())
   }
 
-  claim Chip.program.calls.size == 1 and Chip.erase.calls.size <= 1
-  claim Chip.copy_page.calls.size <= @plan.copies_per_write
-  claim if Chip.erase called { Chip.copy_page.calls.size <= @plan.copies_with_erase }
+  claim Nand.program.calls.size == 1 and Nand.erase.calls.size <= 1
+  claim Nand.copy_page.calls.size <= @plan.copies_per_write
+  claim if Nand.erase called { Nand.copy_page.calls.size <= @plan.copies_with_erase }
 
   @store(page, contents)
 
   // This has to follow the store. On a full chip, the page that it replaced is the only stale one.
   if @victim == @open { @choose_victim() }
-  @chip.timings.program + @catch_up()
+  @nand.timings.program + @catch_up()
 }
 
 // Does the cleaning that's due after a program, and returns the time that it took.
@@ -222,15 +222,15 @@ pub fn PageLog.catch_up(edit self) -> ignorable Duration fails PowerLost {
   claim never panics except [numbers_ran_out]
   claim @has_same_pages(old self)
     and @is_recoverable()
-    and @chip.is_present() == (old @chip).is_present()
-  claim if fails { @chip.was_cut_within(old @chip, @cleaning_micros()) }
+    and @nand.is_present() == (old @nand).is_present()
+  claim if fails { @nand.was_cut_within(old @nand, @cleaning_micros()) }
   claim if succeeds { @is_ready() and 0 <= result.micros() <= @cleaning_micros() }
   claim if succeeds {
-    result.micros() == micros_of_work(@chip.timings) and @has_taken(old self, result.micros())
+    result.micros() == micros_of_work(@nand.timings) and @has_taken(old self, result.micros())
   }
 
-  claim Chip.copy_page.calls.size <= @plan.copies_per_write and Chip.erase.calls.size <= 1
-  claim if Chip.erase called { Chip.copy_page.calls.size <= @plan.copies_with_erase }
+  claim Nand.copy_page.calls.size <= @plan.copies_per_write and Nand.erase.calls.size <= 1
+  claim if Nand.erase called { Nand.copy_page.calls.size <= @plan.copies_with_erase }
 
   proof count_finds_pages(@map, @victim)
   cleaning = if @is_blank(@victim) { 0s } else { @clean_step() }
@@ -239,21 +239,21 @@ pub fn PageLog.catch_up(edit self) -> ignorable Duration fails PowerLost {
 }
 
 fn PageLog.store(edit self, page: Size, contents: [u8]?) fails PowerLost {
-  proved require page < @plan.capacity, @room() > 0, @chip.has_power()
-  proved require if contents is some(bytes) { bytes.size == @chip.geometry.page_size }
+  proved require page < @plan.capacity, @room() > 0, @nand.has_power()
+  proved require if contents is some(bytes) { bytes.size == @nand.geometry.page_size }
   claim never panics except [numbers_ran_out]
   claim succeeds and @has_written(old self, page, contents)
-  claim @has_taken(old self, @chip.timings.program.micros()) and Chip.program.calls.size == 1
+  claim @has_taken(old self, @nand.timings.program.micros()) and Nand.program.calls.size == 1
   claim @open == old @open and @victim == old @victim
   claim @room() == (old self).room() - 1 and @map.live[@open] > 0
   claim if @victim != @open {
     @map.live[@victim] <= old @map.live[@victim]
-      and @chip.room(@victim) == (old @chip).room(@victim)
+      and @nand.room(@victim) == (old @nand).room(@victim)
   }
 
   proof queue_has_room(self)
   spare = @spare_for(page, is_tombstone: contents is none)
-  address = @chip.program(@open, contents, spare)
+  address = @nand.program(@open, contents, spare)
   @tombstones[address] = spare.is_tombstone
   @sequence += 1
   @rooms[@open] -= 1
@@ -278,8 +278,8 @@ fn PageLog.choose_victim(edit self) {
 
   proof some_block_is_sparse(@map, @open, @plan.max_live)
   @victim = @candidates.pop()
-  proof scaling_keeps_order(@victim, @chip.geometry.blocks, @chip.geometry.pages_per_block)
-  @cursor = @victim * @chip.geometry.pages_per_block
+  proof scaling_keeps_order(@victim, @nand.geometry.blocks, @nand.geometry.pages_per_block)
+  @cursor = @victim * @nand.geometry.pages_per_block
 }
 
 // Does one write's share of the cleaning, and returns the time that it took.
@@ -287,7 +287,7 @@ fn PageLog.clean_step(edit self) -> Duration fails PowerLost {
   proved require @can_catch_up(), not @is_blank(@victim)
   claim never panics except [numbers_ran_out]
   claim @has_same_pages(old self) and @open == old @open and @victim == old @victim
-  claim if fails { @chip.was_cut_within(old @chip, @cleaning_micros()) }
+  claim if fails { @nand.was_cut_within(old @nand, @cleaning_micros()) }
   claim @can_catch_up()
   claim if succeeds {
     (@is_blank(@victim) and @map.live[@victim] == 0) or @can_finish_in(@room())
@@ -295,18 +295,18 @@ fn PageLog.clean_step(edit self) -> Duration fails PowerLost {
 
   claim if succeeds { 0 <= result.micros() <= @cleaning_micros() }
   claim if succeeds {
-    result.micros() == micros_of_work(@chip.timings) and @has_taken(old self, result.micros())
+    result.micros() == micros_of_work(@nand.timings) and @has_taken(old self, result.micros())
   }
 
-  claim Chip.copy_page.calls.size <= @plan.copies_per_write and Chip.erase.calls.size <= 1
-  claim if Chip.erase called { Chip.copy_page.calls.size <= @plan.copies_with_erase }
+  claim Nand.copy_page.calls.size <= @plan.copies_per_write and Nand.erase.calls.size <= 1
+  claim if Nand.erase called { Nand.copy_page.calls.size <= @plan.copies_with_erase }
 
   remaining = Int(@map.live[@victim])
   copies = min(remaining, @plan.copies_per_write)
-  spec copy_micros = @chip.timings.copy_time().micros()
+  spec copy_micros = @nand.timings.copy_time().micros()
   for copied in 0..copies {
     invariant @map.live[@victim] == remaining - copied and @room() == (old self).room() - copied
-    invariant @has_taken(old self, copied * copy_micros) and Chip.copy_page.calls.size == copied
+    invariant @has_taken(old self, copied * copy_micros) and Nand.copy_page.calls.size == copied
 
     proof mul_monotonic(copied + 1, @plan.copies_per_write, copy_micros)
     @copy_next_live_page()
@@ -314,30 +314,30 @@ fn PageLog.clean_step(edit self) -> Duration fails PowerLost {
 
   proof mul_monotonic(copies, @plan.copies_per_write, copy_micros)
   proof scaling_keeps_order(remaining, @plan.copies_with_erase, copy_micros)
-  copying = @chip.timings.copy_time() * copies
+  copying = @nand.timings.copy_time() * copies
   if remaining > @plan.copies_with_erase { return copying }
 
   @erase_victim()
-  copying + @chip.timings.erase
+  copying + @nand.timings.erase
 }
 
 fn PageLog.erase_victim(edit self) fails PowerLost {
   proved require @victim != @open, @map.live[@victim] == 0, not @is_blank(@victim)
   claim never panics
   claim @has_same_pages(old self)
-  claim identical(self, PageLog { ..old self, chip: @chip, rooms: @rooms })
-  claim @room() == (old self).room() and Chip.erase.calls.size == 1
+  claim identical(self, PageLog { ..old self, nand: @nand, rooms: @rooms })
+  claim @room() == (old self).room() and Nand.erase.calls.size == 1
   claim if succeeds {
-    @is_blank(@victim) and @has_taken(old self, @chip.timings.erase.micros())
+    @is_blank(@victim) and @has_taken(old self, @nand.timings.erase.micros())
   }
 
   claim if fails {
-    @chip.was_cut_within(old @chip, @chip.timings.erase.micros())
+    @nand.was_cut_within(old @nand, @nand.timings.erase.micros())
   }
 
   proof count_finds_pages(@map, @victim)
-  @chip.erase(@victim)
-  @rooms[@victim] = u32(@chip.geometry.pages_per_block)
+  @nand.erase(@victim)
+  @rooms[@victim] = u32(@nand.geometry.pages_per_block)
 }
 
 // The map is asked at the moment of copying, and not when the victim is chosen. That's what keeps a
@@ -347,13 +347,13 @@ fn PageLog.copy_next_live_page(edit self) fails PowerLost {
   claim never panics except [numbers_ran_out]
   claim @has_same_pages(old self) and @open == old @open and @victim == old @victim
   claim @map.live[@victim] == old @map.live[@victim] - Int(succeeds)
-  claim @room() == (old self).room() - Int(succeeds) and Chip.copy_page.calls.size == 1
-  claim succeeds == (old @chip).has_power() and @rooms[@victim] == old @rooms[@victim]
-  claim @has_taken(old self, if succeeds { @chip.timings.copy_time().micros() } else { 0 })
+  claim @room() == (old self).room() - Int(succeeds) and Nand.copy_page.calls.size == 1
+  claim succeeds == (old @nand).has_power() and @rooms[@victim] == old @rooms[@victim]
+  claim @has_taken(old self, if succeeds { @nand.timings.copy_time().micros() } else { 0 })
 
   page = @seek_live_page()
   spare = @spare_for(page, is_tombstone: @tombstones[@cursor])
-  address = @chip.copy_page(@cursor, @open, spare)
+  address = @nand.copy_page(@cursor, @open, spare)
   _ = @map.place(page, address)
   @tombstones[address] = spare.is_tombstone
   @sequence += 1
@@ -370,7 +370,7 @@ fn PageLog.seek_live_page(edit self) -> Size {
 
   proof count_finds_pages(@map, @victim)
   loop {
-    decreases @chip.geometry.pages() - @cursor
+    decreases @nand.geometry.pages() - @cursor
 
     if @map.page_at(@cursor) is some(page) { return page }
     @cursor += 1
@@ -382,7 +382,7 @@ fn PageLog.seek_live_page(edit self) -> Size {
 fn PageLog.spare_for(self, page: Size, is_tombstone: Bool) -> Spare {
   proved require page < @plan.capacity
 
-  if @sequence == Int.max_value() { numbers_ran_out(proof_only(@chip.programs)) }
+  if @sequence == Int.max_value() { numbers_ran_out(proof_only(@nand.programs)) }
   Spare { page: u32(page), capacity: u32(@plan.capacity), sequence: @sequence, is_tombstone }
 }
 
@@ -394,7 +394,7 @@ pub fn numbers_ran_out(programs: ProofOnly<Tally>) -> never {
 }
 
 fn PageLog.open_next_block(edit self) {
-  proved require @victim != @open, @chip.is_blank(@victim), @room() == 0
+  proved require @victim != @open, @nand.is_blank(@victim), @room() == 0
   claim never panics
   claim @is_ready() and @has_same_pages(old self) and @has_taken(old self, 0)
 
@@ -407,7 +407,7 @@ fn PageLog.is_blank(self, block: Size) -> Bool {
   proved require block < @rooms.size
   claim never panics
 
-  @rooms[block] == @chip.geometry.pages_per_block
+  @rooms[block] == @nand.geometry.pages_per_block
 }
 
 // The claims above are written in terms of these definitions, which are never compiled.
@@ -416,8 +416,8 @@ fn PageLog.is_blank(self, block: Size) -> Bool {
 pub spec fn PageLog.contents(self, page: Int) -> [u8]? {
   if not 0 <= page < @map.capacity() { return none }
   address = try @map.address_of(page)
-  if @chip.spare_at(address) is some(spare) and spare.is_tombstone { return none }
-  @chip.page_bytes(address)
+  if @nand.spare_at(address) is some(spare) and spare.is_tombstone { return none }
+  @nand.page_bytes(address)
 }
 
 // Whether any page was ever written, even if it has been discarded since.
@@ -438,7 +438,7 @@ pub spec fn PageLog.is_recoverable(self) -> Bool {
 // Whether cleaning is at most one step behind.
 pub spec fn PageLog.can_catch_up(self) -> Bool { @victim != @open and @can_finish_in(@room() + 1) }
 
-spec fn PageLog.room(self) -> Int { @chip.room(@open) }
+spec fn PageLog.room(self) -> Int { @nand.room(@open) }
 
 spec fn PageLog.can_finish_in(self, room: Int) -> Bool {
   keeps_up(room, @map.live[@victim], @plan.copies_per_write, @plan.copies_with_erase)
@@ -446,22 +446,22 @@ spec fn PageLog.can_finish_in(self, room: Int) -> Bool {
 
 // The most time that a write has for cleaning.
 pub spec fn PageLog.cleaning_micros(self) -> Int {
-  @plan.max_delay.micros() - @chip.timings.program.micros()
+  @plan.max_delay.micros() - @nand.timings.program.micros()
 }
 
 spec fn PageLog.has_taken(self, before: PageLog, micros: Int) -> Bool {
-  @chip.has_taken(before.chip, micros)
+  @nand.has_taken(before.nand, micros)
 }
 
 pub spec fn PageLog.has_same_setup(self, before: PageLog) -> Bool {
   @plan == before.plan
-    and @chip.geometry == before.chip.geometry
-    and @chip.timings == before.chip.timings
+    and @nand.geometry == before.nand.geometry
+    and @nand.timings == before.nand.timings
 }
 
 // Whether the chip's clock has moved on by this much, and nothing else has changed.
 pub spec fn PageLog.has_only_aged(self, before: PageLog, time: Duration) -> Bool {
-  @chip.has_only_aged(before.chip, time) and identical(self, PageLog { ..before, chip: @chip })
+  @nand.has_only_aged(before.nand, time) and identical(self, PageLog { ..before, nand: @nand })
 }
 
 pub spec fn PageLog.has_same_pages(self, before: PageLog) -> Bool {

@@ -5,18 +5,18 @@ fn new_log(geometry: Geometry, timings: Timings, capacity: Int) -> PageLog {
   PageLog(geometry, timings, Plan(geometry, timings, capacity))
 }
 
-pub fn set_clock(edit log: PageLog, elapsed: Duration) { chip.set_clock(edit log.chip, elapsed) }
+pub fn set_clock(edit log: PageLog, elapsed: Duration) { nand.set_clock(edit log.nand, elapsed) }
 
 fn PageLog.contents_of(edit self, page: Size) -> List<u8> {
-  var buffer = List.filled(@chip.geometry.page_size, u8(0))
+  var buffer = List.filled(@nand.geometry.page_size, u8(0))
   expect @read(page, edit buffer)
   buffer
 }
 
 fn PageLog.timed_write(edit self, page: Size, contents: [u8]) -> Duration {
-  start = @chip.elapsed
+  start = @nand.elapsed
   delay = @write(page, contents)
-  expect delay == @chip.elapsed - start
+  expect delay == @nand.elapsed - start
   delay
 }
 
@@ -49,8 +49,8 @@ test "a tombstone hides its page, however often it's copied, until the page is w
   for _ in 0..each(0..4) { log.write(0, "snow") }
   if each(false, true) { log = log.reopened(none) }
 
-  start = log.chip.elapsed
-  expect not log.read(1, edit buffer) and buffer == [9; 4] and log.chip.elapsed == start
+  start = log.nand.elapsed
+  expect not log.read(1, edit buffer) and buffer == [9; 4] and log.nand.elapsed == start
   log.write(1, "mist")
   for _ in 0..4 {
     expect log.contents_of(1) == "mist".bytes
@@ -61,8 +61,8 @@ test "a tombstone hides its page, however often it's copied, until the page is w
 test "writes and copies are numbered in one sequence, beside their page and the capacity" {
   var log = new_log(Geometry { ..small, blocks: 2, pages_per_block: 2 }, quick_erase, 2)
   for page in [0, 1, 0] { log.write(page, "rain") }
-  expect log.chip.look(2) == :programmed(Spare { page: 0, capacity: 2, sequence: 2 })
-  expect log.chip.look(3) == :programmed(Spare { page: 1, capacity: 2, sequence: 3 })
+  expect log.nand.look(2) == :programmed(Spare { page: 0, capacity: 2, sequence: 2 })
+  expect log.nand.look(3) == :programmed(Spare { page: 1, capacity: 2, sequence: 3 })
 }
 
 type Workload = in_order | scattered | one_page | fullest_block
@@ -80,7 +80,7 @@ fn PageLog.next_page(self, workload: Workload, turn: Int, edit rng: random.Rng) 
 fn PageLog.page_in_fullest_block(self) -> Int {
   fullness = List.filled_by(@plan.capacity, page => {
     address = @map.address_of(page) else panic("every page has been written")
-    block = address / @chip.geometry.pages_per_block
+    block = address / @nand.geometry.pages_per_block
     if block == @open or block == @victim { 0 } else { Int(@map.live[block]) }
   })
 
@@ -90,7 +90,7 @@ fn PageLog.page_in_fullest_block(self) -> Int {
 // Fills the layer and then runs a workload, beside a plain list of each page's latest value.
 fn compare_with_list(edit log: PageLog, workload: Workload, seed: u64) {
   var rng = random.new(seed), latest = List.filled(log.plan.capacity, u32(0))
-  for turn in 0..8 * log.chip.geometry.pages() {
+  for turn in 0..8 * log.nand.geometry.pages() {
     page = if turn < latest.size { turn } else { log.next_page(workload, turn, edit rng) }
     if turn >= latest.size { expect log.contents_of(page).le32(0) == latest[page] }
 
@@ -137,7 +137,7 @@ fn PageLog.state(self) -> List<Int> {
   for room in @rooms { state.push(room) }
 
   // Pages are interchangeable, so it doesn't matter which one is at a live address.
-  for address in 0..@chip.geometry.pages() {
+  for address in 0..@nand.geometry.pages() {
     state.push(if @map.page_at(address) is none { -1 } else { Int(@tombstones[address]) })
   }
 
@@ -174,22 +174,22 @@ test "on a tiny chip, the slowest possible write takes exactly the stated delay"
 fn PageLog.reopened(take self, cut_after: Duration?) -> PageLog {
   spec last = self
   var log = self
-  var taken = log.take_chip()
+  var taken = log.take_nand()
   start = taken.elapsed
   taken.restore_power(cut_after)
   found = Survey(edit taken, log.plan.capacity)
   log = PageLog.resume(taken, log.plan, found, proof_only(last))
   _ = log.catch_up() catch _ { 0s }
-  expect log.chip.elapsed - start <= log.plan.max_reopening
+  expect log.nand.elapsed - start <= log.plan.max_reopening
   log
 }
 
 fn PageLog.addressed_values(self) -> List<u8?> {
-  var chip = copy @chip, values = List<u8?>(), buffer = [u8(0)]
-  chip.restore_power(none)
+  var nand = copy @nand, values = List<u8?>(), buffer = [u8(0)]
+  nand.restore_power(none)
   for page in 0..@plan.capacity {
     values.push(none)
-    chip.read(@address_of_contents(page) else continue, edit buffer)
+    nand.read(@address_of_contents(page) else continue, edit buffer)
     values[page] = buffer[0]
   }
 
@@ -209,7 +209,7 @@ fn PageLog.check_every_reopening(self) -> List<PageLog> {
   var outcomes = List<PageLog>()
   values = @addressed_values()
   for cut in @cuts_to_try() {
-    next = (copy self).reopened(@chip.timings.read * @chip.geometry.pages() + cut)
+    next = (copy self).reopened(@nand.timings.read * @nand.geometry.pages() + cut)
     expect next.addressed_values() == values
     outcomes.push(next)
   }
@@ -238,7 +238,7 @@ fn PageLog.check_every_write(self, has_discards: Bool) -> List<PageLog> {
           0s
         }
 
-        expect next.chip.elapsed - @chip.elapsed <= @plan.max_delay
+        expect next.nand.elapsed - @nand.elapsed <= @plan.max_delay
         expect next.addressed_values() == expected
         outcomes.push(next)
       }
@@ -256,7 +256,7 @@ fn check_every_series(blocks: Size, pages_per_block: Size, erase: Duration, has_
     var seen = Set<(Bool, List<Int>)>()
     var pending: List<PageLog> = [new_log(geometry, timings, capacity)]
     while pending.pop() is some(log) {
-      outcomes = if log.chip.has_power() {
+      outcomes = if log.nand.has_power() {
         log.check_every_write(has_discards)
       } else {
         log.check_every_reopening()
@@ -264,8 +264,8 @@ fn check_every_series(blocks: Size, pages_per_block: Size, erase: Duration, has_
 
       for next in take outcomes {
         var running = next
-        if running.chip.has_power() { running.chip.restore_power(none) }
-        if seen.add((running.chip.has_power(), running.state())) { pending.push(running) }
+        if running.nand.has_power() { running.nand.restore_power(none) }
+        if seen.add((running.nand.has_power(), running.state())) { pending.push(running) }
       }
     }
   }

@@ -15,12 +15,12 @@ spec fn are_candidates(queued: [Int], live: [u32], max_live: Int, open: Int, vic
 proof fn queue_has_room(log: PageLog) {
   claim log.candidates.size < log.candidates.capacity()
 
-  pigeonhole_in_range(log.candidates.items(), block => block, 0, log.chip.geometry.blocks)
+  pigeonhole_in_range(log.candidates.items(), block => block, 0, log.nand.geometry.blocks)
 }
 
 // A survey finds the map that the log had when its power was cut.
-proof fn survey_finds_same_pages(last: PageLog, chip: Chip, found: Survey, capacity: Int) {
-  require chip.has_same_cells(last.chip), found.describes(chip, capacity)
+proof fn survey_finds_same_pages(last: PageLog, nand: Nand, found: Survey, capacity: Int) {
+  require nand.has_same_cells(last.nand), found.describes(nand, capacity)
   claim found.map.live == last.map.live
   claim if capacity == last.plan.capacity {
     every page in 0..capacity { found.map.address_of(page) == last.map.address_of(page) }
@@ -30,14 +30,14 @@ proof fn survey_finds_same_pages(last: PageLog, chip: Chip, found: Survey, capac
       and every count in found.map.live { count == 0 }
   }
 
-  prove every address in 0..chip.geometry.pages() {
-    chip.spare_at(address) == last.chip.spare_at(address)
+  prove every address in 0..nand.geometry.pages() {
+    nand.spare_at(address) == last.nand.spare_at(address)
   }
 
   if capacity == last.plan.capacity {
     addresses_decide_counts(found.map, last.map)
   } else {
-    prove every block in 0..chip.geometry.blocks {
+    prove every block in 0..nand.geometry.blocks {
       found.map.live[block] == 0 and last.map.live[block] == 0
     } by {
       count_finds_pages(found.map, block)
@@ -63,7 +63,7 @@ proof fn ends_can_catch_up(last: PageLog, victim: Size, open: Size) {
   spec plan = last.plan
   spec live = last.map.live
 
-  require last.is_recoverable(), are_ends(last.chip.geometry, last.rooms, live, victim, open)
+  require last.is_recoverable(), are_ends(last.nand.geometry, last.rooms, live, victim, open)
 
   claim live[victim] <= plan.max_live
   claim keeps_up(last.rooms[open] + 1, live[victim], plan.copies_per_write, plan.copies_with_erase)

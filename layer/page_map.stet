@@ -1,6 +1,6 @@
 // Says where each of the caller's pages is on the chip, and which of the chip's pages are live.
 
-import ./chip { Geometry, max_pages }
+import ./nand { Geometry, max_pages }
 
 // Marks an empty entry, which keeps the tables half the size that optionals would make them.
 const vacant: u32 = max_pages

@@ -7,7 +7,7 @@
 
 part plan_lemmas
 
-import ./chip { Geometry, Timings, max_pages }
+import ./nand { Geometry, Timings, max_pages }
 
 // A number of pages that the caller can store.
 pub type Capacity = Int where it >= 1

@@ -49,7 +49,7 @@ PowerLost is Shown {
 
 // A page's address is its block times `pages_per_block`, plus its position in that block. Code can
 // only learn what's on the chip by reading it.
-pub type Chip {
+pub type Nand {
   pub readonly geometry: Geometry,
   pub readonly timings: Timings,
   pub readonly elapsed: Duration = 0s,
@@ -82,13 +82,13 @@ pub type Chip {
   }
 
 // Returns a chip with every block erased.
-pub fn Chip.new(geometry: Geometry, timings: Timings) -> Chip {
+pub fn Nand.new(geometry: Geometry, timings: Timings) -> Nand {
   claim result.geometry == geometry and result.timings == timings and result.elapsed == 0s
   claim result.power_left is none and every block in 0..geometry.blocks { result.is_blank(block) }
   claim result.is_present() and result.programs.count == 0
   claim every address in 0..geometry.pages() { result.spare_at(address) is none }
 
-  Chip {
+  Nand {
     geometry,
     timings,
     used: List.filled(geometry.blocks, u32(0)),
@@ -98,11 +98,11 @@ pub fn Chip.new(geometry: Geometry, timings: Timings) -> Chip {
   }
 }
 
-fn Chip.is_full(self, block: Size) -> Bool {
+fn Nand.is_full(self, block: Size) -> Bool {
   @spoiled[block] or @used[block] == @geometry.pages_per_block
 }
 
-fn Chip.is_programmed(self, address: Size) -> Bool {
+fn Nand.is_programmed(self, address: Size) -> Bool {
   require address < @geometry.pages()
   claim never panics
 
@@ -113,15 +113,15 @@ fn Chip.is_programmed(self, address: Size) -> Bool {
   address % @geometry.pages_per_block < @used[address / @geometry.pages_per_block]
 }
 
-pub fn Chip.has_power(self) -> Bool { @power_left != 0s }
+pub fn Nand.has_power(self) -> Bool { @power_left != 0s }
 
 // Replaces any cut that's still waiting. One that has come can't be taken back.
-pub fn Chip.cut_power(edit self, after: Duration) {
+pub fn Nand.cut_power(edit self, after: Duration) {
   if @has_power() { @power_left = max(after, 0s) }
 }
 
 // Turns the power on, with a new cut waiting if one is given.
-pub fn Chip.restore_power(edit self, cut_after: Duration?) {
+pub fn Nand.restore_power(edit self, cut_after: Duration?) {
   proved require @is_present()
   claim never panics
   claim @has_same_cells(old self) and @elapsed == old @elapsed
@@ -131,19 +131,19 @@ pub fn Chip.restore_power(edit self, cut_after: Duration?) {
 }
 
 // Hands the chip over without copying its bytes. What's left behind never has power again.
-pub fn Chip.take_out(edit self) -> Chip {
+pub fn Nand.take_out(edit self) -> Nand {
   claim never panics
   claim identical(result, old self) and not @is_present()
-  claim identical(self, Chip { ..old self, power_left: 0s, bytes: @bytes })
+  claim identical(self, Nand { ..old self, power_left: 0s, bytes: @bytes })
 
   bytes = replace(edit @bytes, [])
   power_left = replace(edit @power_left, 0s)
-  Chip { ..self, power_left, bytes }
+  Nand { ..self, power_left, bytes }
 }
 
-pub fn Chip.is_present(self) -> Bool { not @bytes.is_empty() }
+pub fn Nand.is_present(self) -> Bool { not @bytes.is_empty() }
 
-pub fn Chip.read(edit self, address: Size, edit buffer: [u8]) fails PowerLost {
+pub fn Nand.read(edit self, address: Size, edit buffer: [u8]) fails PowerLost {
   require address < @geometry.pages(), @is_programmed(address), buffer.size == @geometry.page_size
   claim never panics
   claim succeeds == (old self).has_power()
@@ -158,7 +158,7 @@ pub fn Chip.read(edit self, address: Size, edit buffer: [u8]) fails PowerLost {
 }
 
 // Reads a page for its spare bytes. That takes a read's time, whatever it finds.
-pub fn Chip.look(edit self, address: Size) -> Sight fails PowerLost {
+pub fn Nand.look(edit self, address: Size) -> Sight fails PowerLost {
   require address < @geometry.pages()
   claim never panics
   claim succeeds == (old self).has_power()
@@ -182,7 +182,7 @@ pub fn Chip.look(edit self, address: Size) -> Sight fails PowerLost {
 // Programs the next page of a block, and returns its address. There's no way to name another page,
 // so none can be programmed twice or out of order. With no contents, it programs only the spare
 // bytes, which takes just as long and still uses up the page.
-pub fn Chip.program(edit self, block: Size, contents: [u8]?, spare: Spare) -> Size fails PowerLost {
+pub fn Nand.program(edit self, block: Size, contents: [u8]?, spare: Spare) -> Size fails PowerLost {
   require block < @geometry.blocks, not @is_full(block)
   require if contents is some(bytes) { bytes.size == @geometry.page_size }
   claim never panics
@@ -201,7 +201,7 @@ pub fn Chip.program(edit self, block: Size, contents: [u8]?, spare: Spare) -> Si
 
 // Reads a page, programs it as the next page of a block with new spare bytes, and returns its
 // address.
-pub fn Chip.copy_page(edit self, source: Size, block: Size, spare: Spare) -> Size fails PowerLost {
+pub fn Nand.copy_page(edit self, source: Size, block: Size, spare: Spare) -> Size fails PowerLost {
   require source < @geometry.pages(), @is_programmed(source)
   require block < @geometry.blocks, not @is_full(block)
   claim never panics
@@ -225,7 +225,7 @@ pub fn Chip.copy_page(edit self, source: Size, block: Size, spare: Spare) -> Siz
 
 // An erase that would end after a cut stops there, and spoils its block. Either way the bytes are
 // left as they are, since no page can be read until it's programmed again.
-pub fn Chip.erase(edit self, block: Size) fails PowerLost {
+pub fn Nand.erase(edit self, block: Size) fails PowerLost {
   require block < @geometry.blocks
   claim never panics
   claim succeeds == (old self).has_power_for(@timings.erase)
@@ -256,13 +256,13 @@ pub fn Chip.erase(edit self, block: Size) fails PowerLost {
 }
 
 // Begins an operation, unless the power is off. The board holds enough charge to finish it.
-fn Chip.spend(edit self, time: Duration) fails PowerLost {
+fn Nand.spend(edit self, time: Duration) fails PowerLost {
   if not @has_power() { fail PowerLost {} }
   @elapsed += time
   if @power_left is some(left) { @power_left = max(left - time, 0s) }
 }
 
-fn Chip.use_next_page(edit self, block: Size, spare: Spare) -> Size {
+fn Nand.use_next_page(edit self, block: Size, spare: Spare) -> Size {
   require block < @geometry.blocks, not @is_full(block)
 
   address = block * @geometry.pages_per_block + @used[block]
@@ -274,29 +274,29 @@ fn Chip.use_next_page(edit self, block: Size, spare: Spare) -> Size {
 
 // The claims above are written in terms of these definitions, which are never compiled.
 
-pub spec fn Chip.page_bytes(self, address: Int) -> [u8] {
+pub spec fn Nand.page_bytes(self, address: Int) -> [u8] {
   page_in(@bytes, @geometry.page_size, address)
 }
 
 // How many more pages a block can take before it has to be erased.
-pub spec fn Chip.room(self, block: Int) -> Int {
+pub spec fn Nand.room(self, block: Int) -> Int {
   require 0 <= block < @geometry.blocks
 
   if @spoiled[block] { 0 } else { @geometry.pages_per_block - @used[block] }
 }
 
-pub spec fn Chip.is_blank(self, block: Int) -> Bool {
+pub spec fn Nand.is_blank(self, block: Int) -> Bool {
   require 0 <= block < @geometry.blocks
 
   @room(block) == @geometry.pages_per_block
 }
 
 // A page's spare bytes, if it's programmed.
-pub spec fn Chip.spare_at(self, address: Int) -> Spare? {
+pub spec fn Nand.spare_at(self, address: Int) -> Spare? {
   if 0 <= address < @geometry.pages() and @is_programmed(address) { @spares[address] } else { none }
 }
 
-pub spec fn Chip.sequence_at(self, address: Int) -> Int {
+pub spec fn Nand.sequence_at(self, address: Int) -> Int {
   if @spare_at(address) is some(spare) { spare.sequence } else { -1 }
 }
 
@@ -310,13 +310,13 @@ spec fn page_in(bytes: [u8], size: Int, address: Int) -> [u8] {
 // The rules for any operation, including one that's added later. A block is either erased whole or
 // gains at most its next page, and a page that stays programmed keeps its bytes. A spoiled block
 // gains none, and nothing happens without power.
-spec fn Chip.has_kept_rules(self, before: Chip) -> Bool {
+spec fn Nand.has_kept_rules(self, before: Nand) -> Bool {
   @geometry == before.geometry
     and (every block in 0..@geometry.blocks {
       @used[block] == 0
         or (0 <= @used[block] - before.used[block] <= 1 and not before.spoiled[block])
     })
-    and (before.has_power() or identical(self, Chip { ..before, power_left: @power_left }))
+    and (before.has_power() or identical(self, Nand { ..before, power_left: @power_left }))
     and every address in 0..@geometry.pages() {
       if before.is_programmed(address) and @is_programmed(address) {
         @page_bytes(address) == before.page_bytes(address)
@@ -328,7 +328,7 @@ spec fn Chip.has_kept_rules(self, before: Chip) -> Bool {
 // No operation is free, or a write could hide work in it. Each changes at most one block, and the
 // clock moves on by at least the time to program a page or to erase, if that's what it did. Only an
 // erase that spoils its block can be shorter, and then the power is off.
-spec fn Chip.has_timed_its_work(self, before: Chip) -> Bool {
+spec fn Nand.has_timed_its_work(self, before: Nand) -> Bool {
   @geometry == before.geometry
     and @timings == before.timings
     and @elapsed >= before.elapsed
@@ -343,7 +343,7 @@ spec fn Chip.has_timed_its_work(self, before: Chip) -> Bool {
     }
 }
 
-spec fn Chip.has_same_block(self, before: Chip, block: Int) -> Bool {
+spec fn Nand.has_same_block(self, before: Nand, block: Int) -> Bool {
   require 0 <= block < @geometry.blocks, @geometry == before.geometry
 
   @used[block] == before.used[block] and @spoiled[block] == before.spoiled[block]
@@ -351,18 +351,18 @@ spec fn Chip.has_same_block(self, before: Chip, block: Int) -> Bool {
 
 // The time for all the programs, copies and erases that a function has asked for so far.
 pub spec fn micros_of_work(timings: Timings) -> Int {
-  Chip.program.calls.size * timings.program.micros()
-    + Chip.copy_page.calls.size * (timings.read.micros() + timings.program.micros())
-    + Chip.erase.calls.size * timings.erase.micros()
+  Nand.program.calls.size * timings.program.micros()
+    + Nand.copy_page.calls.size * (timings.read.micros() + timings.program.micros())
+    + Nand.erase.calls.size * timings.erase.micros()
 }
 
-pub spec fn Chip.has_power_for(self, time: Duration) -> Bool {
+pub spec fn Nand.has_power_for(self, time: Duration) -> Bool {
   if @power_left is some(left) { left >= time }
 }
 
 // Whether the clock has moved on by exactly this much, or else as far as it can go, and any cut is
 // that much nearer.
-pub spec fn Chip.has_taken(self, before: Chip, micros: Int) -> Bool {
+pub spec fn Nand.has_taken(self, before: Nand, micros: Int) -> Bool {
   @elapsed.micros() == min(before.elapsed.micros() + micros, clock_limit.micros())
     and if before.power_left is some(had) {
       @power_left is some(left) and left.micros() == max(had.micros() - micros, 0)
@@ -373,27 +373,27 @@ pub spec fn Chip.has_taken(self, before: Chip, micros: Int) -> Bool {
 
 // Whether the power has gone, at a cut that was due in less than this time, and the clock has moved
 // on by no more than that.
-pub spec fn Chip.was_cut_within(self, before: Chip, micros: Int) -> Bool {
+pub spec fn Nand.was_cut_within(self, before: Nand, micros: Int) -> Bool {
   not @has_power()
     and (before.power_left is some(had) and had.micros() < micros)
     and 0 <= @elapsed.micros() - before.elapsed.micros() <= micros
 }
 
 // Whether nothing has changed but the clock and the power.
-pub spec fn Chip.has_same_cells(self, before: Chip) -> Bool {
-  identical(self, Chip { ..before, elapsed: @elapsed, power_left: @power_left })
+pub spec fn Nand.has_same_cells(self, before: Nand) -> Bool {
+  identical(self, Nand { ..before, elapsed: @elapsed, power_left: @power_left })
 }
 
 // Whether this much time has gone by, and nothing else has changed.
-pub spec fn Chip.has_only_aged(self, before: Chip, time: Duration) -> Bool {
+pub spec fn Nand.has_only_aged(self, before: Nand, time: Duration) -> Bool {
   @has_same_cells(before) and @has_taken(before, time.micros())
 }
 
 // Whether a block has gained one page, at this address and with any contents that are given, and
 // no other page has changed.
-pub spec fn Chip.has_appended(
+pub spec fn Nand.has_appended(
   self,
-  before: Chip,
+  before: Nand,
   block: Size,
   address: Size,
   contents: [u8]?,
