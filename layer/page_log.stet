@@ -4,14 +4,11 @@
 // another block, the victim. The plan makes those steps just large enough for the victim to be
 // erased by the time that the open block is full.
 //
-// A cut can leave the cleaning one step behind, and no more, since a copy that's made is never
-// lost. So a reopening catches up by taking one step.
-//
 // A discard is a write of a tombstone. That stays live, and is copied like any other value, until
 // its page is written again. An older value may still be on the chip, and without the tombstone a
 // reopening would bring it back.
 
-part page_log_lemmas
+part page_log_lemmas, page_log_resume
 
 import ./block_queue { BlockQueue }
 import ./nand { Nand, Geometry, PowerLost, Spare, Tally, Timings, micros_of_work }
@@ -88,78 +85,6 @@ pub fn PageLog.new(geometry: Geometry, timings: Timings, plan: Plan) -> PageLog 
     victim: open,
     candidates,
   }
-}
-
-// Returns the log for a chip that has just been surveyed. It has to catch up before any write.
-// `last` is the log that the cut ended, which only the proofs can see.
-pub fn PageLog.resume(
-  take nand: Nand,
-  plan: Plan,
-  take found: Survey,
-  last: ProofOnly<PageLog>,
-) -> PageLog {
-  proved require nand.has_same_cells(last.nand), last.is_recoverable()
-  proved require plan.suits(nand.geometry, nand.timings), found.describes(nand, plan.capacity)
-  proved require if plan.capacity == last.plan.capacity { plan == last.plan }
-  claim never panics
-  claim result.plan == plan and identical(result.nand, nand) and result.can_catch_up()
-  claim every page: Int { result.contents(page) == last.contents(page) }
-  claim result.is_written() == last.is_written()
-  claim if last.is_written() { result.plan == last.plan }
-
-  proof survey_finds_same_pages(last, nand, found, plan.capacity)
-  Survey { map, rooms, tombstones, sequence } = take found
-  geometry = nand.geometry
-
-  // The emptiest block is at least as quick to clean as the victim that the cut interrupted. Only
-  // the open block can be partly filled, and if none is, a full one can stand in for it.
-  blocks = ranked_blocks(geometry, rooms, map.live)
-  victim = blocks[0]
-  open = blocks[blocks.size - 1]
-  prove rooms == last.rooms and map.live == last.map.live
-  proof ends_can_catch_up(last, victim, open)
-
-  var candidates = BlockQueue(u32(geometry.blocks))
-  for at in 1..blocks.size - 1 {
-    invariant candidates.capacity() == geometry.blocks and candidates.size < at
-    invariant candidates.items().all_distinct(block => block)
-    invariant every block in candidates.items() { 0 <= block < geometry.blocks }
-    invariant every place, block in blocks {
-      candidates.items().has(block) == (0 < place < at and map.live[block] <= plan.max_live)
-    }
-
-    if map.live[blocks[at]] <= plan.max_live { candidates.push(blocks[at]) }
-  }
-
-  cursor = victim * geometry.pages_per_block
-  PageLog { plan, nand, map, rooms, tombstones, open, victim, cursor, candidates, sequence }
-}
-
-fn ranked_blocks(geometry: Geometry, rooms: [u32], live: [u32]) -> List<Int> {
-  proved require rooms.size == geometry.blocks, live.size == geometry.blocks
-  claim never panics
-  claim result.size == geometry.blocks and result.all_distinct(block => block)
-  claim every block in result { 0 <= block < geometry.blocks }
-  claim every block in 0..geometry.blocks { result.has(block) }
-  claim are_ends(geometry, rooms, live, result[0], result[result.size - 1])
-
-  var blocks = List<Int>.filled_by(geometry.blocks, block => block)
-  blocks.sort_by_int(block => rank(geometry, rooms[block], live[block]))
-  blocks
-}
-
-// Blank blocks come first, then full or spoiled ones from the emptiest, then a partly filled one.
-fn rank(geometry: Geometry, room: u32, live: u32) -> Int {
-  if room == geometry.pages_per_block { -1 } else if room == 0 { live } else { Int.max_value() }
-}
-
-pub fn PageLog.cut_power(edit self, after: Duration) { @nand.cut_power(after) }
-
-pub fn PageLog.take_nand(edit self) -> Nand {
-  claim never panics
-  claim identical(result, old @nand)
-
-  @nand.take_out()
 }
 
 // Returns none if the page was never written, or has been discarded.
@@ -408,6 +333,15 @@ fn PageLog.is_blank(self, block: Size) -> Bool {
   claim never panics
 
   @rooms[block] == @nand.geometry.pages_per_block
+}
+
+pub fn PageLog.cut_power(edit self, after: Duration) { @nand.cut_power(after) }
+
+pub fn PageLog.take_nand(edit self) -> Nand {
+  claim never panics
+  claim identical(result, old @nand)
+
+  @nand.take_out()
 }
 
 // The claims above are written in terms of these definitions, which are never compiled.
