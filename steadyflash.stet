@@ -155,7 +155,7 @@ pub fn Flash.reopen(
   from.nand.restore_power(cut_after)
   found = Survey(edit from.nand, capacity)
   var log = PageLog.resume(from.nand.take_out(), accepted, found, from.last)
-  _ = log.catch_up() catch cut {
+  _ = log.advance_cleaning() catch cut {
     from = Chip { last: proof_only(log), nand: log.take_nand() }
     fail cut
   }

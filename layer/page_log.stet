@@ -138,29 +138,7 @@ pub fn PageLog.write(edit self, page: Size, contents: [u8]?) -> ignorable Durati
 
   // This has to follow the store. On a full chip, the page that it replaced is the only stale one.
   if @victim == @open { @choose_victim() }
-  @nand.timings.program + @catch_up()
-}
-
-// Does the cleaning that's due after a program, and returns the time that it took.
-pub fn PageLog.catch_up(edit self) -> ignorable Duration fails PowerLost {
-  proved require @can_catch_up()
-  claim never panics except [numbers_ran_out]
-  claim @has_same_pages(old self)
-    and @is_recoverable()
-    and @nand.is_present() == (old @nand).is_present()
-  claim if fails { @nand.was_cut_within(old @nand, @cleaning_micros()) }
-  claim if succeeds { @is_ready() and 0 <= result.micros() <= @cleaning_micros() }
-  claim if succeeds {
-    result.micros() == micros_of_work(@nand.timings) and @has_taken(old self, result.micros())
-  }
-
-  claim Nand.copy_page.calls.size <= @plan.copies_per_write and Nand.erase.calls.size <= 1
-  claim if Nand.erase called { Nand.copy_page.calls.size <= @plan.copies_with_erase }
-
-  proof count_finds_pages(@map, @victim)
-  cleaning = if @is_blank(@victim) { 0s } else { @clean_step() }
-  if @rooms[@open] == 0 { @open_next_block() }
-  cleaning
+  @nand.timings.program + @advance_cleaning()
 }
 
 fn PageLog.store(edit self, page: Size, contents: [u8]?) fails PowerLost {
@@ -207,13 +185,37 @@ fn PageLog.choose_victim(edit self) {
   @cursor = @victim * @nand.geometry.pages_per_block
 }
 
-// Does one write's share of the cleaning, and returns the time that it took.
+// Takes a step of cleaning if there's any to do, and opens the next block if this one is full.
+// Every write ends with this, and so does a reopening. Returns the time that it took.
+pub fn PageLog.advance_cleaning(edit self) -> ignorable Duration fails PowerLost {
+  proved require @is_within_a_step()
+  claim never panics except [numbers_ran_out]
+  claim @has_same_pages(old self)
+    and @is_recoverable()
+    and @nand.is_present() == (old @nand).is_present()
+  claim if fails { @nand.was_cut_within(old @nand, @cleaning_micros()) }
+  claim if succeeds { @is_ready() and 0 <= result.micros() <= @cleaning_micros() }
+  claim if succeeds {
+    result.micros() == micros_of_work(@nand.timings) and @has_taken(old self, result.micros())
+  }
+
+  claim Nand.copy_page.calls.size <= @plan.copies_per_write and Nand.erase.calls.size <= 1
+  claim if Nand.erase called { Nand.copy_page.calls.size <= @plan.copies_with_erase }
+
+  proof count_finds_pages(@map, @victim)
+  cleaning = if @is_blank(@victim) { 0s } else { @clean_step() }
+  if @rooms[@open] == 0 { @open_next_block() }
+  cleaning
+}
+
+// Copies one write's share of the victim's live pages, and erases it if that fits in the share too.
+// Returns the time that it took.
 fn PageLog.clean_step(edit self) -> Duration fails PowerLost {
-  proved require @can_catch_up(), not @is_blank(@victim)
+  proved require @is_within_a_step(), not @is_blank(@victim)
   claim never panics except [numbers_ran_out]
   claim @has_same_pages(old self) and @open == old @open and @victim == old @victim
   claim if fails { @nand.was_cut_within(old @nand, @cleaning_micros()) }
-  claim @can_catch_up()
+  claim @is_within_a_step()
   claim if succeeds {
     (@is_blank(@victim) and @map.live[@victim] == 0) or @can_finish_in(@room())
   }
@@ -366,11 +368,13 @@ pub spec fn PageLog.is_ready(self) -> Bool {
 
 // What holds wherever a cut falls.
 pub spec fn PageLog.is_recoverable(self) -> Bool {
-  if @victim == @open { @is_blank(@open) } else { @can_catch_up() }
+  if @victim == @open { @is_blank(@open) } else { @is_within_a_step() }
 }
 
 // Whether cleaning is at most one step behind.
-pub spec fn PageLog.can_catch_up(self) -> Bool { @victim != @open and @can_finish_in(@room() + 1) }
+pub spec fn PageLog.is_within_a_step(self) -> Bool {
+  @victim != @open and @can_finish_in(@room() + 1)
+}
 
 spec fn PageLog.room(self) -> Int { @nand.room(@open) }
 

@@ -179,7 +179,7 @@ fn PageLog.reopened(take self, cut_after: Duration?) -> PageLog {
   taken.restore_power(cut_after)
   found = Survey(edit taken, log.plan.capacity)
   log = PageLog.resume(taken, log.plan, found, proof_only(last))
-  _ = log.catch_up() catch _ { 0s }
+  _ = log.advance_cleaning() catch _ { 0s }
   expect log.nand.elapsed - start <= log.plan.max_reopening
   log
 }

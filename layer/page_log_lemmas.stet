@@ -59,7 +59,7 @@ spec fn are_ends(geometry: Geometry, rooms: [u32], live: [u32], first: Int, last
 }
 
 // The blocks that a reopening chooses are as good as those that the cut interrupted.
-proof fn ends_can_catch_up(last: PageLog, victim: Size, open: Size) {
+proof fn ends_are_within_a_step(last: PageLog, victim: Size, open: Size) {
   spec plan = last.plan
   spec live = last.map.live
 

@@ -5,8 +5,8 @@
 
 part of page_log
 
-// Returns the log for a chip that has just been surveyed. It has to catch up before any write.
-// `last` is the log that the cut ended, which only the proofs can see.
+// Returns the log for a chip that has just been surveyed. Its cleaning has to advance before any
+// write. `last` is the log that the cut ended, which only the proofs can see.
 pub fn PageLog.resume(
   take nand: Nand,
   plan: Plan,
@@ -17,7 +17,7 @@ pub fn PageLog.resume(
   proved require plan.suits(nand.geometry, nand.timings), found.describes(nand, plan.capacity)
   proved require if plan.capacity == last.plan.capacity { plan == last.plan }
   claim never panics
-  claim result.plan == plan and identical(result.nand, nand) and result.can_catch_up()
+  claim result.plan == plan and identical(result.nand, nand) and result.is_within_a_step()
   claim every page: Int { result.contents(page) == last.contents(page) }
   claim result.is_written() == last.is_written()
   claim if last.is_written() { result.plan == last.plan }
@@ -32,7 +32,7 @@ pub fn PageLog.resume(
   victim = blocks[0]
   open = blocks[blocks.size - 1]
   prove rooms == last.rooms and map.live == last.map.live
-  proof ends_can_catch_up(last, victim, open)
+  proof ends_are_within_a_step(last, victim, open)
 
   var candidates = BlockQueue(u32(geometry.blocks))
   for at in 1..blocks.size - 1 {
