@@ -36,6 +36,8 @@ pub data Spare {
   is_tombstone: Bool = false,
 } where page < capacity and 0 <= sequence < Int.max_value()
 
+// A count that only the proofs keep. Unlike a plain Int, it has no upper limit, so counting one
+// more program can't overflow.
 pub spec data Tally { count: Int }
 
 // What a look at a page finds.

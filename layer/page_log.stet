@@ -309,11 +309,15 @@ fn PageLog.seek_live_page(edit self) -> Size {
 fn PageLog.spare_for(self, page: Size, is_tombstone: Bool) -> Spare {
   proved require page < @plan.capacity
 
+  // The numbers only run out at the largest Int, 2^63 - 1. Each has been used for a program, so by
+  // then the chip is well past the 2^62 programs that the promises cover.
   if @sequence == Int.max_value() { numbers_ran_out(proof_only(@nand.programs)) }
   Spare { page: u32(page), capacity: u32(@plan.capacity), sequence: @sequence, is_tombstone }
 }
 
-// A chip is taken to see fewer than 2^62 programs in its life, so this is never called.
+// This is the one panic that the claims allow. A chip is taken to see fewer than 2^62 programs in
+// its life, so it never happens. The chip's tally is only passed in so that a caller has to prove
+// that the chip has outlived that, and can't use the exception to panic any sooner.
 pub fn numbers_ran_out(programs: ProofOnly<Tally>) -> never {
   proved require programs.count >= 1 << 62
 
