@@ -6,7 +6,7 @@ pub module
 import ./layer/nand { Nand, micros_of_work }
 import ./layer/page_log { PageLog, numbers_ran_out }
 import ./layer/plan { is_reopening_refusal, plan_reopening }
-import ./layer/survey { Survey }
+import ./layer/survey { survey_chip }
 
 pub type Geometry = nand.Geometry
 pub type Timings = nand.Timings
@@ -153,7 +153,7 @@ pub fn Flash.reopen(
   accepted = plan_reopening(from.nand.geometry, from.nand.timings, capacity, deadline)
   proof plan_is_usual(from.nand.geometry, from.nand.timings, capacity, deadline)
   from.nand.restore_power(cut_after)
-  found = Survey(edit from.nand, capacity)
+  found = survey_chip(edit from.nand, capacity)
   var log = PageLog.resume(from.nand.take_out(), accepted, found, from.last)
   _ = log.advance_cleaning() catch cut {
     from = Chip { last: proof_only(log), nand: log.take_nand() }

@@ -14,16 +14,13 @@ import ./block_queue { BlockQueue }
 import ./nand { Nand, Geometry, PowerLost, Spare, Tally, Timings, micros_of_work }
 import ./page_map { PageMap, addresses_decide_counts, count_finds_pages, some_block_is_sparse }
 import ./plan { Plan, keeps_up }
-import ./survey { Survey }
+import ./survey { is_survey_of }
+import ./tables { Tables }
 
 pub type PageLog {
   pub readonly plan: Plan,
   pub readonly nand: Nand,
-  map: PageMap,
-  // How many more pages each block can take. The chip could only tell us by reading them.
-  rooms: List<u32>,
-  // Whether each programmed address holds a tombstone, so that a read needn't ask the chip.
-  tombstones: List<Bool>,
+  tables: Tables,
   // The block that writes and copies go to.
   open: Size,
   // The block to open next. It's chosen after the first write to `open`, and equals it until then.
@@ -33,36 +30,35 @@ pub type PageLog {
   // All the other blocks with at most `plan.max_live` live pages. The plan allows for any of them,
   // so there's no need to search for the emptiest.
   candidates: BlockQueue,
-  // The sequence number for the next page that's programmed.
-  sequence: Int = 0,
 }
   claim @plan.suits(@nand.geometry, @nand.timings)
-  claim @map.geometry == @nand.geometry and @map.capacity() == @plan.capacity
-  claim @rooms.size == @nand.geometry.blocks and @tombstones.size == @nand.geometry.pages()
-  claim every block, room in @rooms { room == @nand.room(block) }
-  claim every block, room in @rooms {
+  claim @tables.map.geometry == @nand.geometry and @tables.map.capacity() == @plan.capacity
+  claim @tables.rooms.size == @nand.geometry.blocks
+    and @tables.tombstones.size == @nand.geometry.pages()
+  claim every block, room in @tables.rooms { room == @nand.room(block) }
+  claim every block, room in @tables.rooms {
     block == @open or room == 0 or room == @nand.geometry.pages_per_block
   }
   claim @open < @nand.geometry.blocks and @victim < @nand.geometry.blocks
   claim @candidates.capacity() == @nand.geometry.blocks
-  claim @victim == @open or @map.live[@victim] <= @plan.max_live
+  claim @victim == @open or @tables.map.live[@victim] <= @plan.max_live
   claim @victim == @open or @victim * @nand.geometry.pages_per_block <= @cursor
-  claim are_candidates(@candidates.items(), @map.live, @plan.max_live, @open, @victim)
+  claim are_candidates(@candidates.items(), @tables.map.live, @plan.max_live, @open, @victim)
   claim every page in 0..@plan.capacity {
-    if @map.address_of(page) is some(address) {
+    if @tables.map.address_of(page) is some(address) {
       @nand.spare_at(address) is some(spare)
         and spare.page == page
-        and if @victim != @open and @map.is_in_block(page, @victim) { @cursor <= address }
+        and if @victim != @open and @tables.map.is_in_block(page, @victim) { @cursor <= address }
     }
   }
   // The chip alone says which value of each page is the latest.
-  claim 0 <= @sequence <= @nand.programs.count
+  claim 0 <= @tables.sequence <= @nand.programs.count
   claim every address in 0..@nand.geometry.pages() {
     if @nand.spare_at(address) is some(spare) {
       spare.capacity == @plan.capacity
-        and spare.is_tombstone == @tombstones[address]
-        and spare.sequence < @sequence
-        and @map.address_of(spare.page) is some(latest)
+        and spare.is_tombstone == @tables.tombstones[address]
+        and spare.sequence < @tables.sequence
+        and @tables.map.address_of(spare.page) is some(latest)
         and (latest == address or spare.sequence < @nand.sequence_at(latest))
     }
   }
@@ -75,16 +71,14 @@ pub fn PageLog.new(geometry: Geometry, timings: Timings, plan: Plan) -> PageLog 
 
   var candidates = BlockQueue.of_all(u32(geometry.blocks))
   open = candidates.pop()
-  PageLog {
-    plan,
-    nand: Nand(geometry, timings),
+  tables = Tables {
     map: PageMap(geometry, plan.capacity),
     rooms: List.filled(geometry.blocks, u32(geometry.pages_per_block)),
     tombstones: List.filled(geometry.pages(), false),
-    open,
-    victim: open,
-    candidates,
+    sequence: 0,
   }
+
+  PageLog { plan, nand: Nand(geometry, timings), tables, open, victim: open, candidates }
 }
 
 // Returns none if the page was never written, or has been discarded.
@@ -92,8 +86,8 @@ pub fn PageLog.address_of_contents(self, page: Size) -> Size? {
   proved require page < @plan.capacity
   claim never panics
 
-  address = try @map.address_of(page)
-  if @tombstones[address] { none } else { address }
+  address = try @tables.map.address_of(page)
+  if @tables.tombstones[address] { none } else { address }
 }
 
 // Returns false if the page holds nothing.
@@ -148,30 +142,29 @@ fn PageLog.store(edit self, page: Size, contents: [u8]?) fails PowerLost {
   claim succeeds and @has_written(old self, page, contents)
   claim @has_taken(old self, @nand.timings.program.micros()) and Nand.program.calls.size == 1
   claim @open == old @open and @victim == old @victim
-  claim @room() == (old self).room() - 1 and @map.live[@open] > 0
+  claim @room() == (old self).room() - 1 and @tables.map.live[@open] > 0
   claim if @victim != @open {
-    @map.live[@victim] <= old @map.live[@victim]
+    @tables.map.live[@victim] <= old @tables.map.live[@victim]
       and @nand.room(@victim) == (old @nand).room(@victim)
   }
 
   proof queue_has_room(self)
   spare = @spare_for(page, is_tombstone: contents is none)
   address = @nand.program(@open, contents, spare)
-  @tombstones[address] = spare.is_tombstone
-  @sequence += 1
-  @rooms[@open] -= 1
-  previous = @map.place(page, address) else return
+  previous = @tables.record(page, @open, address, spare.is_tombstone) else return
 
   // A full block's count only falls, so it reaches the limit just once.
-  if previous != @open and @map.live[previous] == @plan.max_live { @candidates.push(previous) }
+  if previous != @open and @tables.map.live[previous] == @plan.max_live {
+    @candidates.push(previous)
+  }
 }
 
 // Takes the block that has waited longest, and so has had the most time for its pages to go stale.
 // This has to take constant time, so it mustn't search. test/constant_time.py checks that.
 fn PageLog.choose_victim(edit self) {
-  proved require @victim == @open, @map.live[@open] > 0
+  proved require @victim == @open, @tables.map.live[@open] > 0
   claim never panics
-  claim @victim != @open and @map.live[@victim] <= @plan.max_live
+  claim @victim != @open and @tables.map.live[@victim] <= @plan.max_live
   claim identical(self, PageLog {
     ..old self,
     victim: @victim,
@@ -179,7 +172,7 @@ fn PageLog.choose_victim(edit self) {
     candidates: @candidates,
   })
 
-  proof some_block_is_sparse(@map, @open, @plan.max_live)
+  proof some_block_is_sparse(@tables.map, @open, @plan.max_live)
   @victim = @candidates.pop()
   proof scaling_keeps_order(@victim, @nand.geometry.blocks, @nand.geometry.pages_per_block)
   @cursor = @victim * @nand.geometry.pages_per_block
@@ -202,9 +195,9 @@ pub fn PageLog.advance_cleaning(edit self) -> ignorable Duration fails PowerLost
   claim Nand.copy_page.calls.size <= @plan.copies_per_write and Nand.erase.calls.size <= 1
   claim if Nand.erase called { Nand.copy_page.calls.size <= @plan.copies_with_erase }
 
-  proof count_finds_pages(@map, @victim)
+  proof count_finds_pages(@tables.map, @victim)
   cleaning = if @is_blank(@victim) { 0s } else { @clean_step() }
-  if @rooms[@open] == 0 { @open_next_block() }
+  if @tables.rooms[@open] == 0 { @open_next_block() }
   cleaning
 }
 
@@ -217,7 +210,7 @@ fn PageLog.clean_step(edit self) -> Duration fails PowerLost {
   claim if fails { @nand.was_cut_within(old @nand, @cleaning_micros()) }
   claim @is_within_a_step()
   claim if succeeds {
-    (@is_blank(@victim) and @map.live[@victim] == 0) or @can_finish_in(@room())
+    (@is_blank(@victim) and @tables.map.live[@victim] == 0) or @can_finish_in(@room())
   }
 
   claim if succeeds { 0 <= result.micros() <= @cleaning_micros() }
@@ -228,11 +221,12 @@ fn PageLog.clean_step(edit self) -> Duration fails PowerLost {
   claim Nand.copy_page.calls.size <= @plan.copies_per_write and Nand.erase.calls.size <= 1
   claim if Nand.erase called { Nand.copy_page.calls.size <= @plan.copies_with_erase }
 
-  remaining = Int(@map.live[@victim])
+  remaining = Int(@tables.map.live[@victim])
   copies = min(remaining, @plan.copies_per_write)
   spec copy_micros = @nand.timings.copy_time().micros()
   for copied in 0..copies {
-    invariant @map.live[@victim] == remaining - copied and @room() == (old self).room() - copied
+    invariant @tables.map.live[@victim] == remaining - copied
+      and @room() == (old self).room() - copied
     invariant @has_taken(old self, copied * copy_micros) and Nand.copy_page.calls.size == copied
 
     proof mul_monotonic(copied + 1, @plan.copies_per_write, copy_micros)
@@ -249,10 +243,11 @@ fn PageLog.clean_step(edit self) -> Duration fails PowerLost {
 }
 
 fn PageLog.erase_victim(edit self) fails PowerLost {
-  proved require @victim != @open, @map.live[@victim] == 0, not @is_blank(@victim)
+  proved require @victim != @open, @tables.map.live[@victim] == 0, not @is_blank(@victim)
   claim never panics
   claim @has_same_pages(old self)
-  claim identical(self, PageLog { ..old self, nand: @nand, rooms: @rooms })
+  claim identical(self, PageLog { ..old self, nand: @nand, tables: @tables })
+  claim identical(@tables, Tables { ..old @tables, rooms: @tables.rooms })
   claim @room() == (old self).room() and Nand.erase.calls.size == 1
   claim if succeeds {
     @is_blank(@victim) and @has_taken(old self, @nand.timings.erase.micros())
@@ -262,44 +257,41 @@ fn PageLog.erase_victim(edit self) fails PowerLost {
     @nand.was_cut_within(old @nand, @nand.timings.erase.micros())
   }
 
-  proof count_finds_pages(@map, @victim)
+  proof count_finds_pages(@tables.map, @victim)
   @nand.erase(@victim)
-  @rooms[@victim] = u32(@nand.geometry.pages_per_block)
+  @tables.rooms[@victim] = u32(@nand.geometry.pages_per_block)
 }
 
 // The map is asked at the moment of copying, and not when the victim is chosen. That's what keeps a
 // page that was overwritten in between from getting its old value back.
 fn PageLog.copy_next_live_page(edit self) fails PowerLost {
-  proved require @victim != @open, @map.live[@victim] > 0, @room() > 0
+  proved require @victim != @open, @tables.map.live[@victim] > 0, @room() > 0
   claim never panics except [numbers_ran_out]
   claim @has_same_pages(old self) and @open == old @open and @victim == old @victim
-  claim @map.live[@victim] == old @map.live[@victim] - Int(succeeds)
+  claim @tables.map.live[@victim] == old @tables.map.live[@victim] - Int(succeeds)
   claim @room() == (old self).room() - Int(succeeds) and Nand.copy_page.calls.size == 1
-  claim succeeds == (old @nand).has_power() and @rooms[@victim] == old @rooms[@victim]
+  claim succeeds == (old @nand).has_power() and @tables.rooms[@victim] == old @tables.rooms[@victim]
   claim @has_taken(old self, if succeeds { @nand.timings.copy_time().micros() } else { 0 })
 
   page = @seek_live_page()
-  spare = @spare_for(page, is_tombstone: @tombstones[@cursor])
+  spare = @spare_for(page, is_tombstone: @tables.tombstones[@cursor])
   address = @nand.copy_page(@cursor, @open, spare)
-  _ = @map.place(page, address)
-  @tombstones[address] = spare.is_tombstone
-  @sequence += 1
-  @rooms[@open] -= 1
+  _ = @tables.record(page, @open, address, spare.is_tombstone)
   @cursor += 1
 }
 
 // Moves the cursor on to the victim's next live page, and returns which page that is.
 fn PageLog.seek_live_page(edit self) -> Size {
-  proved require @victim != @open, @map.live[@victim] > 0
+  proved require @victim != @open, @tables.map.live[@victim] > 0
   claim never panics
-  claim @map.is_in_block(result, @victim) and @map.address_of(result) == @cursor
+  claim @tables.map.is_in_block(result, @victim) and @tables.map.address_of(result) == @cursor
   claim identical(self, PageLog { ..old self, cursor: @cursor })
 
-  proof count_finds_pages(@map, @victim)
+  proof count_finds_pages(@tables.map, @victim)
   loop {
     decreases @nand.geometry.pages() - @cursor
 
-    if @map.page_at(@cursor) is some(page) { return page }
+    if @tables.map.page_at(@cursor) is some(page) { return page }
     @cursor += 1
   }
 }
@@ -311,8 +303,8 @@ fn PageLog.spare_for(self, page: Size, is_tombstone: Bool) -> Spare {
 
   // The numbers only run out at the largest Int, 2^63 - 1. Each has been used for a program, so by
   // then the chip is well past the 2^62 programs that the promises cover.
-  if @sequence == Int.max_value() { numbers_ran_out(proof_only(@nand.programs)) }
-  Spare { page: u32(page), capacity: u32(@plan.capacity), sequence: @sequence, is_tombstone }
+  if @tables.sequence == Int.max_value() { numbers_ran_out(proof_only(@nand.programs)) }
+  Spare { page: u32(page), capacity: u32(@plan.capacity), sequence: @tables.sequence, is_tombstone }
 }
 
 // This is the one panic that the claims allow. A chip is taken to see fewer than 2^62 programs in
@@ -330,15 +322,15 @@ fn PageLog.open_next_block(edit self) {
   claim @is_ready() and @has_same_pages(old self) and @has_taken(old self, 0)
 
   proof queue_has_room(self)
-  if @map.live[@open] <= @plan.max_live { @candidates.push(@open) }
+  if @tables.map.live[@open] <= @plan.max_live { @candidates.push(@open) }
   @open = @victim
 }
 
 fn PageLog.is_blank(self, block: Size) -> Bool {
-  proved require block < @rooms.size
+  proved require block < @tables.rooms.size
   claim never panics
 
-  @rooms[block] == @nand.geometry.pages_per_block
+  @tables.rooms[block] == @nand.geometry.pages_per_block
 }
 
 pub fn PageLog.cut_power(edit self, after: Duration) { @nand.cut_power(after) }
@@ -354,15 +346,15 @@ pub fn PageLog.take_nand(edit self) -> Nand {
 
 // The bytes that the chip holds for one of the caller's pages.
 pub spec fn PageLog.contents(self, page: Int) -> [u8]? {
-  if not 0 <= page < @map.capacity() { return none }
-  address = try @map.address_of(page)
+  if not 0 <= page < @tables.map.capacity() { return none }
+  address = try @tables.map.address_of(page)
   if @nand.spare_at(address) is some(spare) and spare.is_tombstone { return none }
   @nand.page_bytes(address)
 }
 
 // Whether any page was ever written, even if it has been discarded since.
 pub spec fn PageLog.is_written(self) -> Bool {
-  any page in 0..@plan.capacity { @map.address_of(page) is not none }
+  any page in 0..@plan.capacity { @tables.map.address_of(page) is not none }
 }
 
 // What holds between writes: either the open block is new, or cleaning is on schedule.
@@ -383,7 +375,7 @@ pub spec fn PageLog.is_within_a_step(self) -> Bool {
 spec fn PageLog.room(self) -> Int { @nand.room(@open) }
 
 spec fn PageLog.can_finish_in(self, room: Int) -> Bool {
-  keeps_up(room, @map.live[@victim], @plan.copies_per_write, @plan.copies_with_erase)
+  keeps_up(room, @tables.map.live[@victim], @plan.copies_per_write, @plan.copies_with_erase)
 }
 
 // The most time that a write has for cleaning.

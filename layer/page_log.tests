@@ -1,5 +1,6 @@
 import random
 import ./fixtures { gigabit, quick_erase, small, typical }
+import ./survey { survey_chip }
 
 fn new_log(geometry: Geometry, timings: Timings, capacity: Int) -> PageLog {
   PageLog(geometry, timings, Plan(geometry, timings, capacity))
@@ -26,7 +27,7 @@ test "overwriting a page midway through cleaning doesn't revive its old value" {
   for _ in 0..14 { log.write(7, "fill") }
 
   // Page 0 has been copied, page 1 is next, and page 2 comes after it.
-  expect log.victim == 0 and log.map.live[0] == 2 and log.cursor == 1
+  expect log.victim == 0 and log.tables.map.live[0] == 2 and log.cursor == 1
   overwritten = each(0..3)
   log.write(overwritten, "new!")
 
@@ -79,9 +80,9 @@ fn PageLog.next_page(self, workload: Workload, turn: Int, edit rng: random.Rng) 
 // Overwriting this page keeps the blocks evenly filled, which is what makes cleaning hardest.
 fn PageLog.page_in_fullest_block(self) -> Int {
   fullness = List.filled_by(@plan.capacity, page => {
-    address = @map.address_of(page) else panic("every page has been written")
+    address = @tables.map.address_of(page) else panic("every page has been written")
     block = address / @nand.geometry.pages_per_block
-    if block == @open or block == @victim { 0 } else { Int(@map.live[block]) }
+    if block == @open or block == @victim { 0 } else { Int(@tables.map.live[block]) }
   })
 
   fullness.find_max_by(live => live) else panic("a capacity is at least 1")
@@ -134,11 +135,13 @@ test "any chip keeps its delay and its data" (
 // All that decides what later writes will do, which is everything but the clock and the bytes.
 fn PageLog.state(self) -> List<Int> {
   var state: List<Int> = [@open, @victim, @cursor]
-  for room in @rooms { state.push(room) }
+  for room in @tables.rooms { state.push(room) }
 
   // Pages are interchangeable, so it doesn't matter which one is at a live address.
   for address in 0..@nand.geometry.pages() {
-    state.push(if @map.page_at(address) is none { -1 } else { Int(@tombstones[address]) })
+    state.push(
+      if @tables.map.page_at(address) is none { -1 } else { Int(@tables.tombstones[address]) }
+    )
   }
 
   var waiting = copy @candidates
@@ -177,7 +180,7 @@ fn PageLog.reopened(take self, cut_after: Duration?) -> PageLog {
   var taken = log.take_nand()
   start = taken.elapsed
   taken.restore_power(cut_after)
-  found = Survey(edit taken, log.plan.capacity)
+  found = survey_chip(edit taken, log.plan.capacity)
   log = PageLog.resume(taken, log.plan, found, proof_only(last))
   _ = log.advance_cleaning() catch _ { 0s }
   expect log.nand.elapsed - start <= log.plan.max_reopening

@@ -19,14 +19,16 @@ proof fn queue_has_room(log: PageLog) {
 }
 
 // A survey finds the map that the log had when its power was cut.
-proof fn survey_finds_same_pages(last: PageLog, nand: Nand, found: Survey, capacity: Int) {
-  require nand.has_same_cells(last.nand), found.describes(nand, capacity)
-  claim found.map.live == last.map.live
+proof fn survey_finds_same_pages(last: PageLog, nand: Nand, found: Tables, capacity: Int) {
+  require nand.has_same_cells(last.nand), is_survey_of(found, nand, capacity)
+  claim found.map.live == last.tables.map.live
   claim if capacity == last.plan.capacity {
-    every page in 0..capacity { found.map.address_of(page) == last.map.address_of(page) }
+    every page in 0..capacity {
+      found.map.address_of(page) == last.tables.map.address_of(page)
+    }
   } else {
     (every page in 0..capacity { found.map.address_of(page) is none })
-      and (every page in 0..last.plan.capacity { last.map.address_of(page) is none })
+      and (every page in 0..last.plan.capacity { last.tables.map.address_of(page) is none })
       and every count in found.map.live { count == 0 }
   }
 
@@ -35,13 +37,13 @@ proof fn survey_finds_same_pages(last: PageLog, nand: Nand, found: Survey, capac
   }
 
   if capacity == last.plan.capacity {
-    addresses_decide_counts(found.map, last.map)
+    addresses_decide_counts(found.map, last.tables.map)
   } else {
     prove every block in 0..nand.geometry.blocks {
-      found.map.live[block] == 0 and last.map.live[block] == 0
+      found.map.live[block] == 0 and last.tables.map.live[block] == 0
     } by {
       count_finds_pages(found.map, block)
-      count_finds_pages(last.map, block)
+      count_finds_pages(last.tables.map, block)
     }
   }
 }
@@ -61,21 +63,28 @@ spec fn are_ends(geometry: Geometry, rooms: [u32], live: [u32], first: Int, last
 // The blocks that a reopening chooses are as good as those that the cut interrupted.
 proof fn ends_are_within_a_step(last: PageLog, victim: Size, open: Size) {
   spec plan = last.plan
-  spec live = last.map.live
+  spec live = last.tables.map.live
 
-  require last.is_recoverable(), are_ends(last.nand.geometry, last.rooms, live, victim, open)
+  require last.is_recoverable(), are_ends(last.nand.geometry, last.tables.rooms, live, victim, open)
 
   claim live[victim] <= plan.max_live
-  claim keeps_up(last.rooms[open] + 1, live[victim], plan.copies_per_write, plan.copies_with_erase)
-  claim every block, room in last.rooms { block == open or room == 0 or last.is_blank(block) }
+  claim keeps_up(
+    last.tables.rooms[open] + 1,
+    live[victim],
+    plan.copies_per_write,
+    plan.copies_with_erase,
+  )
+  claim every block, room in last.tables.rooms {
+    block == open or room == 0 or last.is_blank(block)
+  }
 
   if last.is_blank(victim) {
-    count_finds_pages(last.map, victim)
+    count_finds_pages(last.tables.map, victim)
   } else {
     // No block is blank, so the old victim is among those that are ranked by their live pages.
-    prove last.rooms[last.victim] == 0 and live[victim] <= live[last.victim]
+    prove last.tables.rooms[last.victim] == 0 and live[victim] <= live[last.victim]
 
     // Only the old open block can have any room, and then it's ranked last.
-    prove last.rooms[open] == last.room()
+    prove last.tables.rooms[open] == last.room()
   }
 }

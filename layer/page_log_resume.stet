@@ -10,11 +10,11 @@ part of page_log
 pub fn PageLog.resume(
   take nand: Nand,
   plan: Plan,
-  take found: Survey,
+  take tables: Tables,
   last: ProofOnly<PageLog>,
 ) -> PageLog {
   proved require nand.has_same_cells(last.nand), last.is_recoverable()
-  proved require plan.suits(nand.geometry, nand.timings), found.describes(nand, plan.capacity)
+  proved require plan.suits(nand.geometry, nand.timings), is_survey_of(tables, nand, plan.capacity)
   proved require if plan.capacity == last.plan.capacity { plan == last.plan }
   claim never panics
   claim result.plan == plan and identical(result.nand, nand) and result.is_within_a_step()
@@ -22,16 +22,15 @@ pub fn PageLog.resume(
   claim result.is_written() == last.is_written()
   claim if last.is_written() { result.plan == last.plan }
 
-  proof survey_finds_same_pages(last, nand, found, plan.capacity)
-  Survey { map, rooms, tombstones, sequence } = take found
+  proof survey_finds_same_pages(last, nand, tables, plan.capacity)
   geometry = nand.geometry
 
   // The emptiest block is at least as quick to clean as the victim that the cut interrupted. Only
   // the open block can be partly filled, and if none is, a full one can stand in for it.
-  blocks = ranked_blocks(geometry, rooms, map.live)
+  blocks = ranked_blocks(geometry, tables.rooms, tables.map.live)
   victim = blocks[0]
   open = blocks[blocks.size - 1]
-  prove rooms == last.rooms and map.live == last.map.live
+  prove tables.rooms == last.tables.rooms and tables.map.live == last.tables.map.live
   proof ends_are_within_a_step(last, victim, open)
 
   var candidates = BlockQueue(u32(geometry.blocks))
@@ -40,14 +39,14 @@ pub fn PageLog.resume(
     invariant candidates.items().all_distinct(block => block)
     invariant every block in candidates.items() { 0 <= block < geometry.blocks }
     invariant every place, block in blocks {
-      candidates.items().has(block) == (0 < place < at and map.live[block] <= plan.max_live)
+      candidates.items().has(block) == (0 < place < at and tables.map.live[block] <= plan.max_live)
     }
 
-    if map.live[blocks[at]] <= plan.max_live { candidates.push(blocks[at]) }
+    if tables.map.live[blocks[at]] <= plan.max_live { candidates.push(blocks[at]) }
   }
 
   cursor = victim * geometry.pages_per_block
-  PageLog { plan, nand, map, rooms, tombstones, open, victim, cursor, candidates, sequence }
+  PageLog { plan, nand, tables, open, victim, cursor, candidates }
 }
 
 fn ranked_blocks(geometry: Geometry, rooms: [u32], live: [u32]) -> List<Int> {

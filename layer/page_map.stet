@@ -56,17 +56,7 @@ pub fn PageMap.page_at(self, address: Size) -> Size? {
 pub fn PageMap.place(edit self, page: Size, address: Size) -> Size? {
   require page < @addresses.size, address < @owners.size, @page_at(address) is none
   claim never panics
-  claim @geometry == old @geometry and @capacity() == (old self).capacity()
-  claim result == (old self).address_of(page).map(stale => stale / @geometry.pages_per_block)
-  claim @address_of(page) == address
-  claim every other in 0..@capacity() {
-    other == page or @address_of(other) == (old self).address_of(other)
-  }
-
-  claim every block in 0..@geometry.blocks {
-    @live[block]
-      == old @live[block] + Int(block == address / @geometry.pages_per_block) - Int(result == block)
-  }
+  claim @has_placed(old self, page, address, result)
 
   previous = @address_of(page)
   @addresses[page] = u32(address)
@@ -87,6 +77,30 @@ pub spec fn PageMap.capacity(self) -> Int { @addresses.size }
 
 pub spec fn PageMap.is_in_block(self, page: Int, block: Int) -> Bool {
   0 <= page < @addresses.size and lies_in(@addresses[page], @geometry, block)
+}
+
+// Whether just this page has moved, to this address from the block `previous`, or from nowhere.
+pub spec fn PageMap.has_placed(
+  self,
+  before: PageMap,
+  page: Size,
+  address: Size,
+  previous: Size?,
+) -> Bool {
+  @geometry == before.geometry
+    and @capacity() == before.capacity()
+    and page < @capacity()
+    and previous == before.address_of(page).map(stale => stale / @geometry.pages_per_block)
+    and @address_of(page) == address
+    and (every other in 0..@capacity() {
+      other == page or @address_of(other) == before.address_of(other)
+    })
+    and every block in 0..@geometry.blocks {
+      @live[block]
+        == before.live[block]
+          + Int(block == address / @geometry.pages_per_block)
+          - Int(previous == block)
+    }
 }
 
 spec fn lies_in(address: u32, geometry: Geometry, block: Int) -> Bool {

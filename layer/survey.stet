@@ -2,6 +2,7 @@
 
 import ./nand { Nand, PowerLost }
 import ./page_map { PageMap }
+import ./tables { Tables }
 
 // Holds the capacity that the chip was written with.
 pub data OtherCapacity { capacity: Int }
@@ -10,24 +11,14 @@ OtherCapacity is Shown {
   fn text(self) -> Text { "the chip was written with a capacity of {@capacity}" }
 }
 
-pub data Survey {
-  map: PageMap,
-  // How many more pages each block can take.
-  rooms: List<u32>,
-  // Whether each address holds a tombstone.
-  tombstones: List<Bool>,
-  // One more than the highest sequence number on the chip.
-  sequence: Int,
-}
-
-pub fn Survey.new(edit nand: Nand, capacity: Size) -> Survey fails OtherCapacity | PowerLost {
+pub fn survey_chip(edit nand: Nand, capacity: Size) -> Tables fails OtherCapacity | PowerLost {
   spec micros = (old nand).geometry.pages() * (old nand).timings.read.micros()
 
   require capacity < nand.geometry.pages()
   claim never panics
   claim nand.has_same_cells(old nand) and Nand.look.calls.size <= nand.geometry.pages()
   claim if succeeds {
-    result.describes(nand, capacity) and nand.has_taken(old nand, micros)
+    is_survey_of(result, nand, capacity) and nand.has_taken(old nand, micros)
   }
 
   claim if fails PowerLost(_) { nand.was_cut_within(old nand, micros) }
@@ -84,19 +75,19 @@ pub fn Survey.new(edit nand: Nand, capacity: Size) -> Survey fails OtherCapacity
     }
   }
 
-  Survey { map, rooms, tombstones, sequence }
+  Tables { map, rooms, tombstones, sequence }
 }
 
 // The claims above are written in terms of these definitions, which are never compiled.
 
-pub spec fn Survey.describes(self, nand: Nand, capacity: Int) -> Bool {
-  @map.geometry == nand.geometry
-    and @map.capacity() == capacity
-    and has_latest(@map, nand, nand.geometry.pages())
-    and is_next(@sequence, nand, nand.geometry.pages())
-    and has_tombstones(@tombstones, nand, nand.geometry.pages())
-    and @rooms.size == nand.geometry.blocks
-    and every block, room in @rooms { room == nand.room(block) }
+pub spec fn is_survey_of(tables: Tables, nand: Nand, capacity: Int) -> Bool {
+  tables.map.geometry == nand.geometry
+    and tables.map.capacity() == capacity
+    and has_latest(tables.map, nand, nand.geometry.pages())
+    and is_next(tables.sequence, nand, nand.geometry.pages())
+    and has_tombstones(tables.tombstones, nand, nand.geometry.pages())
+    and tables.rooms.size == nand.geometry.blocks
+    and every block, room in tables.rooms { room == nand.room(block) }
 }
 
 // Whether a map leads to the latest value of each page that has one before this address.

@@ -23,7 +23,7 @@ fn used_nand() -> Nand {
 test "a survey finds each page's latest value and each block's room, in one read for each page" {
   var used = used_nand()
   start = used.elapsed
-  found = Survey(edit used, 3)
+  found = survey_chip(edit used, 3)
   expect [0, 1, 2].map(page => found.map.address_of(page)) == [0, 2, none]
   expect found.map.live == [2, 0, 0, 0] and found.rooms == [0, 0, 2, 3] and found.sequence == 9
   expect used.elapsed - start == 25us * 12
@@ -34,20 +34,20 @@ test "a tombstone can be a page's latest value, or be replaced like any other" {
   _ = used.program(2, none, Spare { page: 0, capacity: 3, sequence: 10, is_tombstone: true })
   _ = used.program(2, none, Spare { page: 1, capacity: 3, sequence: 11, is_tombstone: true })
   used.put(3, page: 1, sequence: 12)
-  found = Survey(edit used, 3)
+  found = survey_chip(edit used, 3)
   expect [0, 1, 2].map(page => found.map.address_of(page)) == [7, 9, none]
   expect found.tombstones == List.filled_by(12, address => address is 7 | 8)
 }
 
 test "a survey refuses a chip that was written with another capacity" {
   var used = used_nand()
-  expect Survey(edit used, each(1, 2, 4)) fails OtherCapacity { capacity: 3 }
+  expect survey_chip(edit used, each(1, 2, 4)) fails OtherCapacity { capacity: 3 }
 }
 
 test "a survey needs power for every look" {
   var used = used_nand()
   used.cut_power(25us * 11)
-  expect Survey(edit used, 3) fails PowerLost {}
+  expect survey_chip(edit used, 3) fails PowerLost {}
 }
 
 expect "{OtherCapacity { capacity: 6 }}" == "the chip was written with a capacity of 6"
