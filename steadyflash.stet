@@ -4,7 +4,7 @@
 pub module
 
 import ./layer/nand { Nand, micros_of_work }
-import ./layer/page_log { PageLog, numbers_ran_out }
+import ./layer/page_log { PageLog, has_copied_within, numbers_ran_out }
 import ./layer/plan { is_reopening_refusal, plan_reopening }
 import ./layer/survey { survey_chip }
 
@@ -143,8 +143,7 @@ pub fn Flash.reopen(
   }
 
   claim if Plan(geometry, timings, capacity, deadline) returns accepted {
-    Nand.copy_page.calls.size
-      <= if Nand.erase called { accepted.copies_with_erase } else { accepted.copies_per_write }
+    has_copied_within(accepted)
   }
 
   claim Nand.look.calls.size <= geometry.pages() and Nand.erase.calls.size <= 1
@@ -263,9 +262,8 @@ pub fn Flash.write(edit self, page: Int, contents: [u8]) -> ignorable Duration
 
   // That work is one program, and no more cleaning than the plan says.
   claim Nand.program.calls.size == Int(is_begun) and Nand.erase.calls.size <= 1
+  claim has_copied_within(@plan())
   claim Nand.read never called and Nand.look never called
-  claim Nand.copy_page.calls.size
-    <= if Nand.erase called { @plan().copies_with_erase } else { @plan().copies_per_write }
 
   // Whatever cleaning it does, no other page is lost or goes back to an older value.
   claim if is_begun { @contents(page) == contents }
@@ -304,9 +302,8 @@ pub fn Flash.discard(edit self, page: Int) -> ignorable Duration fails BadReques
   // The time that it returns is all of the chip's work, which is no more than a write's.
   claim if succeeds { result.micros() == micros_of_work(@log.nand.timings) }
   claim Nand.program.calls.size == Int(is_begun) and Nand.erase.calls.size <= 1
+  claim has_copied_within(@plan())
   claim Nand.read never called and Nand.look never called
-  claim Nand.copy_page.calls.size
-    <= if Nand.erase called { @plan().copies_with_erase } else { @plan().copies_per_write }
 
   claim if is_allowed { @contents(page) is none }
   claim every other: Int {

@@ -124,9 +124,7 @@ pub fn PageLog.write(edit self, page: Size, contents: [u8]?) -> ignorable Durati
     result.micros() == micros_of_work(@nand.timings) and @has_taken(old self, result.micros())
   }
 
-  claim Nand.program.calls.size == 1 and Nand.erase.calls.size <= 1
-  claim Nand.copy_page.calls.size <= @plan.copies_per_write
-  claim if Nand.erase called { Nand.copy_page.calls.size <= @plan.copies_with_erase }
+  claim Nand.program.calls.size == 1 and Nand.erase.calls.size <= 1 and has_copied_within(@plan)
 
   @store(page, contents)
 
@@ -192,8 +190,7 @@ pub fn PageLog.advance_cleaning(edit self) -> ignorable Duration fails PowerLost
     result.micros() == micros_of_work(@nand.timings) and @has_taken(old self, result.micros())
   }
 
-  claim Nand.copy_page.calls.size <= @plan.copies_per_write and Nand.erase.calls.size <= 1
-  claim if Nand.erase called { Nand.copy_page.calls.size <= @plan.copies_with_erase }
+  claim Nand.erase.calls.size <= 1 and has_copied_within(@plan)
 
   proof count_finds_pages(@tables.map, @victim)
   cleaning = if @is_blank(@victim) { 0s } else { @clean_step() }
@@ -218,8 +215,7 @@ fn PageLog.clean_step(edit self) -> Duration fails PowerLost {
     result.micros() == micros_of_work(@nand.timings) and @has_taken(old self, result.micros())
   }
 
-  claim Nand.copy_page.calls.size <= @plan.copies_per_write and Nand.erase.calls.size <= 1
-  claim if Nand.erase called { Nand.copy_page.calls.size <= @plan.copies_with_erase }
+  claim Nand.erase.calls.size <= 1 and has_copied_within(@plan)
 
   remaining = Int(@tables.map.live[@victim])
   copies = min(remaining, @plan.copies_per_write)
@@ -376,6 +372,13 @@ spec fn PageLog.room(self) -> Int { @nand.room(@open) }
 
 spec fn PageLog.can_finish_in(self, room: Int) -> Bool {
   keeps_up(room, @tables.map.live[@victim], @plan.copies_per_write, @plan.copies_with_erase)
+}
+
+// Whether the copies that a function has asked for so far are no more than the plan gives one
+// write, with or without an erase.
+pub spec fn has_copied_within(plan: Plan) -> Bool {
+  Nand.copy_page.calls.size
+    <= if Nand.erase called { plan.copies_with_erase } else { plan.copies_per_write }
 }
 
 // The most time that a write has for cleaning.
