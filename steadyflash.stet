@@ -246,24 +246,13 @@ pub fn Flash.write(edit self, page: Int, contents: [u8]) -> ignorable Duration
   claim (fails BadRequest(_)) == (not @is_good_request(page, contents.size))
   claim if fails BadRequest(reason) { @is_true_reason(reason, page, contents.size) }
   claim if not is_begun { fails and identical(self, old self) }
-  claim if is_begun and fails {
-    @log.nand.was_cut_within(old @log.nand, @plan().max_delay.micros())
-  }
+  claim if is_begun and fails { @was_cut_within_delay(old self) }
 
-  claim if succeeds { @log.nand.has_taken(old @log.nand, result.micros()) }
   claim if succeeds {
-    @elapsed() == (old self).elapsed() + result and result <= @plan().max_delay
+    @has_kept_delay(old self, result) and result >= @log.nand.timings.program
   }
 
-  // It can't look quicker than it was: all of the chip's work is in the time that it returns.
-  claim if succeeds {
-    result >= @log.nand.timings.program and result.micros() == micros_of_work(@log.nand.timings)
-  }
-
-  // That work is one program, and no more cleaning than the plan says.
-  claim Nand.program.calls.size == Int(is_begun) and Nand.erase.calls.size <= 1
-  claim has_copied_within(@plan())
-  claim Nand.read never called and Nand.look never called
+  claim is_work_of_one_write(@plan(), is_begun)
 
   // Whatever cleaning it does, no other page is lost or goes back to an older value.
   claim if is_begun { @contents(page) == contents }
@@ -290,20 +279,10 @@ pub fn Flash.discard(edit self, page: Int) -> ignorable Duration fails BadReques
   claim if not is_allowed { fails }
   claim if is_allowed and not is_begun { succeeds and result == 0s }
   claim if not is_begun { identical(self, old self) }
-  claim if is_begun and fails {
-    @log.nand.was_cut_within(old @log.nand, @plan().max_delay.micros())
-  }
+  claim if is_begun and fails { @was_cut_within_delay(old self) }
 
-  claim if succeeds { @log.nand.has_taken(old @log.nand, result.micros()) }
-  claim if succeeds {
-    @elapsed() == (old self).elapsed() + result and result <= @plan().max_delay
-  }
-
-  // The time that it returns is all of the chip's work, which is no more than a write's.
-  claim if succeeds { result.micros() == micros_of_work(@log.nand.timings) }
-  claim Nand.program.calls.size == Int(is_begun) and Nand.erase.calls.size <= 1
-  claim has_copied_within(@plan())
-  claim Nand.read never called and Nand.look never called
+  claim if succeeds { @has_kept_delay(old self, result) }
+  claim is_work_of_one_write(@plan(), is_begun)
 
   claim if is_allowed { @contents(page) is none }
   claim every other: Int {
@@ -388,4 +367,28 @@ pub spec fn Flash.is_true_reason(self, reason: BadRequest, page: Int, size: Int)
 pub spec fn Flash.has_only_read(self, before: Flash, page: Int) -> Bool {
   time = if before.contents(page) is none { 0s } else { @log.nand.timings.read }
   @elapsed() == before.elapsed() + time and @log.has_only_aged(before.log, time)
+}
+
+// The rest say what a write and a discard both promise about their time and their work.
+
+// Whether a call took this time, within the delay. It can't look quicker than it was, since the
+// time is both how far the clock has moved and all of the chip's work.
+spec fn Flash.has_kept_delay(self, before: Flash, time: Duration) -> Bool {
+  time <= @plan().max_delay
+    and @elapsed() == before.elapsed() + time
+    and @log.nand.has_taken(before.log.nand, time.micros())
+    and time.micros() == micros_of_work(@log.nand.timings)
+}
+
+spec fn Flash.was_cut_within_delay(self, before: Flash) -> Bool {
+  @log.nand.was_cut_within(before.log.nand, @plan().max_delay.micros())
+}
+
+// Whether a call's work is one program if it has begun, and no more cleaning than the plan says.
+spec fn is_work_of_one_write(accepted: Plan, is_begun: Bool) -> Bool {
+  Nand.program.calls.size == Int(is_begun)
+    and Nand.erase.calls.size <= 1
+    and has_copied_within(accepted)
+    and Nand.read never called
+    and Nand.look never called
 }
