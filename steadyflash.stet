@@ -289,14 +289,23 @@ pub fn Flash.discard(edit self, page: Int) -> ignorable Duration fails BadReques
     other == page or @contents(other) == (old self).contents(other)
   }
 
-  @check_request(page, @page_size())
+  @check_page(page)
+  @check_power()
   if @log.address_of_contents(page) is none { return 0s }
   @log.write(page, none)
 }
 
 fn Flash.check_request(self, page: Int, size: Size) fails BadRequest | PowerLost {
-  if not 0 <= page < @log.plan.capacity { fail :no_such_page(page) }
+  @check_page(page)
   if size != @page_size() { fail :wrong_size(size) }
+  @check_power()
+}
+
+fn Flash.check_page(self, page: Int) fails BadRequest {
+  if not 0 <= page < @log.plan.capacity { fail :no_such_page(page) }
+}
+
+fn Flash.check_power(self) fails PowerLost {
   if not @log.nand.has_power() { fail PowerLost {} }
 }
 
