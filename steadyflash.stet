@@ -5,7 +5,7 @@ pub module
 
 import ./layer/nand { Nand, micros_of_work }
 import ./layer/page_log { PageLog, has_copied_within, numbers_ran_out }
-import ./layer/plan { is_reopening_refusal, plan_reopening }
+import ./layer/plan { deadline_leaves_plan_alone, is_reopening_refusal, plan_reopening }
 import ./layer/survey { survey_chip }
 
 pub type Geometry = nand.Geometry
@@ -36,7 +36,7 @@ pub type Chip {
   last: ProofOnly<PageLog>,
 }
   claim if @nand.is_present() { @nand.has_same_cells(@last.nand) }
-  claim @last.is_recoverable() and has_usual_plan(@last)
+  claim @last.can_reopen()
 
 // The chip's clock.
 pub fn Chip.elapsed(self) -> Duration { @nand.elapsed }
@@ -46,7 +46,7 @@ pub fn Chip.is_present(self) -> Bool { @nand.is_present() }
 
 pub type Flash { log: PageLog }
   claim if @has_power() { @log.is_ready() }
-  claim @log.is_recoverable() and has_usual_plan(@log)
+  claim @log.can_reopen()
   claim every pub method { @log.has_same_setup(old @log) }
   claim every pub method except [take_chip] { @has_chip() == (old self).has_chip() }
 
@@ -76,7 +76,7 @@ pub fn Flash.new(
   }
 
   accepted = Plan(geometry, timings, capacity, deadline)
-  proof plan_is_usual(geometry, timings, capacity, deadline)
+  proof deadline_leaves_plan_alone(geometry, timings, capacity, deadline)
   Flash { log: PageLog(geometry, timings, accepted) }
 }
 
@@ -150,7 +150,7 @@ pub fn Flash.reopen(
   claim Nand.read never called and Nand.program never called
 
   accepted = plan_reopening(from.nand.geometry, from.nand.timings, capacity, deadline)
-  proof plan_is_usual(from.nand.geometry, from.nand.timings, capacity, deadline)
+  proof deadline_leaves_plan_alone(from.nand.geometry, from.nand.timings, capacity, deadline)
   from.nand.restore_power(cut_after)
   found = survey_chip(edit from.nand, capacity)
   var log = PageLog.resume(from.nand.take_out(), accepted, found, from.last)
@@ -329,29 +329,6 @@ pub spec fn Chip.written_capacity(self) -> Int? {
 pub spec fn Chip.accepts(self, capacity: Capacity) -> Bool {
   Plan(@nand.geometry, @nand.timings, capacity) succeeds
     and (@written_capacity() else capacity) == capacity
-}
-
-// Whether a log's plan is the one that its capacity always gets, which a reopening relies on.
-spec fn has_usual_plan(log: PageLog) -> Bool {
-  is_usual(log.plan, log.nand.geometry, log.nand.timings)
-}
-
-// This is opaque to keep the plan's arithmetic out of the proofs that only pass a plan along.
-spec fn is_usual(given: Plan, geometry: Geometry, timings: Timings) -> Bool {
-  opaque
-
-  Plan(geometry, timings, given.capacity) returns usual and usual == given
-}
-
-proof fn plan_is_usual(
-  geometry: Geometry,
-  timings: Timings,
-  capacity: Capacity,
-  deadline: Duration?,
-) {
-  claim if Plan(geometry, timings, capacity, deadline) returns accepted {
-    is_usual(accepted, geometry, timings)
-  }
 }
 
 // The time until a cut, if one is waiting, and 0s once it has come.

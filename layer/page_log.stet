@@ -13,7 +13,7 @@ part page_log_lemmas, page_log_resume
 import ./block_queue { BlockQueue }
 import ./nand { Nand, Geometry, PowerLost, Spare, Tally, Timings, micros_of_work }
 import ./page_map { PageMap, addresses_decide_counts, count_finds_pages, some_block_is_sparse }
-import ./plan { Plan, keeps_up }
+import ./plan { Plan, follows_from_capacity, keeps_up }
 import ./survey { is_survey_of }
 import ./tables { Tables }
 
@@ -361,6 +361,11 @@ pub spec fn PageLog.is_ready(self) -> Bool {
 // What holds wherever a cut falls.
 pub spec fn PageLog.is_recoverable(self) -> Bool {
   if @victim == @open { @is_blank(@open) } else { @is_within_a_step() }
+}
+
+// Whether a reopening could carry on from here. It has to work the plan out from the capacity.
+pub spec fn PageLog.can_reopen(self) -> Bool {
+  @is_recoverable() and follows_from_capacity(@plan, @nand.geometry, @nand.timings)
 }
 
 // Whether cleaning is at most one step behind.

@@ -183,6 +183,14 @@ pub spec fn Plan.suits(self, geometry: Geometry, timings: Timings) -> Bool {
     and @max_delay.micros() == delay_micros(timings, @copies_per_write, @copies_with_erase)
 }
 
+// Whether this is the plan that its capacity gets with no deadline. It's opaque to keep the plan's
+// arithmetic out of the proofs that only pass a plan along.
+pub spec fn follows_from_capacity(plan: Plan, geometry: Geometry, timings: Timings) -> Bool {
+  opaque
+
+  Plan(geometry, timings, plan.capacity) returns unhurried and unhurried == plan
+}
+
 // Whether this is the right reason to refuse a reopening. If the capacity works with no deadline,
 // that names its delay, and otherwise it's a new layer's.
 pub spec fn is_reopening_refusal(

@@ -123,3 +123,15 @@ proof fn pace_suits_emptier_victim(geometry: Geometry, timings: Timings, plan: P
   require plan.suits(geometry, timings), 0 <= live, live * (geometry.blocks - 1) < plan.capacity
   claim keeps_up(geometry.pages_per_block, live, plan.copies_per_write, plan.copies_with_erase)
 }
+
+// Whatever deadline a plan was accepted with, its capacity alone gives the same one.
+pub proof fn deadline_leaves_plan_alone(
+  geometry: Geometry,
+  timings: Timings,
+  capacity: Capacity,
+  deadline: Duration?,
+) {
+  claim if Plan(geometry, timings, capacity, deadline) returns accepted {
+    follows_from_capacity(accepted, geometry, timings)
+  }
+}
