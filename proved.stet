@@ -28,22 +28,9 @@ pub proof fn refusal_names_the_largest(
   }
 }
 
-// A refusal blames the deadline only if no capacity would work, and names one that can be met.
-pub proof fn deadline_is_blamed_fairly(
-  geometry: Geometry,
-  timings: Timings,
-  deadline: Duration?,
-  asked: Capacity,
-  retried: Capacity,
-) {
-  claim if refusal(geometry, timings, asked, deadline) is some(:deadline_too_short(shortest)) {
-    refusal(geometry, timings, retried, deadline) is not none
-      and refusal(geometry, timings, 1, shortest) is none
-  }
-}
-
-// The deadline that a refusal names is the shortest: any less is refused whatever the capacity, and
-// any more works for a single page. It's the time for one program and one erase.
+// A refusal blames the deadline only if no capacity would work with it. The one that it names is
+// the shortest: any less is refused whatever the capacity, and that or any more works for a single
+// page. It's the time for one program and one erase.
 pub proof fn refusal_names_the_shortest(
   geometry: Geometry,
   timings: Timings,
@@ -53,7 +40,8 @@ pub proof fn refusal_names_the_shortest(
   retried_deadline: Duration,
 ) {
   claim if refusal(geometry, timings, asked, deadline) is some(:deadline_too_short(shortest)) {
-    shortest == timings.program + timings.erase
+    refusal(geometry, timings, retried, deadline) is not none
+      and shortest == timings.program + timings.erase
       and if retried_deadline < shortest {
         refusal(geometry, timings, retried, retried_deadline) == :deadline_too_short(shortest)
       } else {
@@ -95,10 +83,6 @@ pub fn refusal_of_flash(
   none
 }
 
-spec fn fits(flash: Flash, page: Int, contents: [u8]) -> Bool {
-  0 <= page < flash.plan().capacity and contents.size == flash.page_size()
-}
-
 // A page keeps its new value through any writes to other pages, whatever cleaning was under way.
 pub fn overwrite_then_read(
   edit flash: Flash,
@@ -108,8 +92,8 @@ pub fn overwrite_then_read(
 ) -> List<u8>? {
   claim if succeeds { result == contents and flash.contents(page) == contents }
   claim if (old flash).power_left() is none
-      and fits(old flash, page, contents)
-      and every next in later { fits(old flash, next.0, next.1) } {
+      and (old flash).is_good_request(page, contents.size)
+      and every next in later { (old flash).is_good_request(next.0, next.1.size) } {
     succeeds
   }
 
@@ -133,7 +117,7 @@ pub fn is_empty_after_discard(edit flash: Flash, page: Int, later: [(Int, List<u
       and 0 <= page < (old flash).plan().capacity
       and every next in later {
         0 <= next.0 < (old flash).plan().capacity
-          and if next.1 is some(contents) { fits(old flash, next.0, contents) }
+          and if next.1 is some(contents) { (old flash).is_good_request(next.0, contents.size) }
       } {
     succeeds
   }

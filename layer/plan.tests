@@ -97,16 +97,6 @@ test "a refusal names the last capacity whose delay meets the deadline" {
       expect Plan(geometry, timings, capacity, deadline).max_delay <= deadline
     }
 
-    expect refusal_of(geometry, timings, largest + 1, deadline) == :too_little_spare(largest)
+    expect Plan(geometry, timings, largest + 1, deadline) fails :too_little_spare(largest)
   }
-}
-
-fn refusal_of(
-  geometry: Geometry,
-  timings: Timings,
-  capacity: Capacity,
-  deadline: Duration,
-) -> Refusal? {
-  _ = Plan(geometry, timings, capacity, deadline) catch refusal { return refusal }
-  none
 }
