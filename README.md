@@ -163,5 +163,5 @@ These hold for every chip, every accepted capacity and every order of calls, if 
 - Where a cut is due within a write's, a discard's or a reopening's bound, the call succeeds if it finishes all its work first. The tests try cuts on each side of that line.
 - A chip still counts as written with its capacity once every page is discarded.
 - A reopening's cut comes when you asked, and is still waiting if the reopening finishes first.
-- A program that adds the package can be released. Its release proves some of the package's claims again, by a search of its own, so the tests fail if any of those searches is long. test/release.py releases the two examples above. test/release_gauges.py releases the demo, and a gauge that reads its chip from its input and makes every call. slow/release_each_call.py tries the calls one at a time, and has to be run by hand.
+- A program that adds the package can be released. Its release proves some of the package's claims again, by a search of its own, so the tests fail if any of those searches is long. test/release_readme_examples.py releases the two examples above. test/release_demo.py releases the demo, and test/release_all_calls.py a gauge that reads its chip from its input and makes every call. slow/release_each_call.py tries the calls one at a time, and has to be run by hand.
 - The wording of the failures, and the demo.

@@ -1,16 +1,10 @@
 import system { FakeLog, FakeStdout }
 
+const expected_output: [u8] = embed "output.txt"
+
 test "the gauge keeps up with the cloudburst, and lives through a power cut" {
   var stdout = FakeStdout.new()
   code = with Console = edit stdout, Log = FakeLog.new() { main() }
   expect code == 0
-  expect stdout.out.utf8_lossy() == """
-    8192 pages were refused, but 7366 work
-    A write copies up to 10 pages, and takes up to 2.45ms
-    The power went during reading 25007
-    Reopening took 207.05ms, of at most 207.25ms
-    The slowest of 50000 writes took 2.45ms, and the mean was 0.884ms
-    7360 of 7360 counters hold their latest reading
-
-    """
+  expect stdout.out.utf8_lossy() == expected_output.utf8_lossy()
 }

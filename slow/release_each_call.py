@@ -9,7 +9,7 @@ from pathlib import Path
 
 sys.path.insert(0, str(Path(__file__).resolve().parent.parent / "test"))
 
-from release_gauges import CALLS, check_gauge
+from support.gauge import CALLS, check_gauge
 
 NEEDS = {"Plan": [], "Flash": [], "reopen": ["Flash", "take_chip"]}
 

@@ -1,19 +1,9 @@
-#!/usr/bin/env python3
-"""Releases the demo, and a gauge that makes every public call, as programs of their own.
+"""Writes and releases a gauge that makes a choice of the public calls.
 
 The gauge reads its chip from its input, so its release has to hold for every chip.
 """
 
-from release import PACKAGE, check_release
-
-DEMO_OUTPUT = [
-    "8192 pages were refused, but 7366 work",
-    "A write copies up to 10 pages, and takes up to 2.45ms",
-    "The power went during reading 25007",
-    "Reopening took 207.05ms, of at most 207.25ms",
-    "The slowest of 50000 writes took 2.45ms, and the mean was 0.884ms",
-    "7360 of 7360 counters hold their latest reading",
-]
+from .releasing import check_release
 
 GAUGE_INPUT = "3 4 1  25 200 2000  8 2875"
 
@@ -67,14 +57,3 @@ def check_gauge(calls):
     expected = [CALLS[call][1] for call in calls]
     description = f"a gauge that calls {', '.join(calls)}"
     check_release(description, GAUGE_START + body + "}\n", expected, GAUGE_INPUT)
-
-
-def main():
-    check_gauge(list(CALLS))
-    demo = (PACKAGE / "demo/main.stet").read_text()
-    source = demo.replace("import steadyflash", "import local/steadyflash")
-    check_release("the demo", source, DEMO_OUTPUT)
-
-
-if __name__ == "__main__":
-    main()

@@ -1,4 +1,3 @@
-#!/usr/bin/env python3
 """Releases programs that have added the package as README.md says, and runs them.
 
 Such a release proves the package's type claims and `proved require` lines again, and `stet add`
@@ -6,24 +5,12 @@ leaves proofs/found/ behind. Its search differs from ours, and from one program 
 proof that only just passes here may fail for a user. None is allowed to take a long search.
 """
 
-import re
 import subprocess
 import sys
 import tempfile
 from pathlib import Path
 
-PACKAGE = Path(__file__).resolve().parent.parent
-
-EXAMPLE_OUTPUTS = [
-    [
-        "No write will take over 2.2ms",
-        "That one took 0.2ms",
-        "It reads back: true",
-        "Discarding it took 0.2ms",
-        "Now it's empty: true",
-    ],
-    ["The power went", "Reopening took at most 2.5ms", "The page is still there: true"],
-]
+PACKAGE = Path(__file__).resolve().parents[2]
 
 
 def check_release(description, source, expected, given=""):
@@ -50,13 +37,3 @@ def run(command, folder, given=""):
     if done.returncode != 0:
         sys.exit(f"{done.stdout}{done.stderr}{command[0]} exited with {done.returncode}")
     return done.stdout
-
-
-def main():
-    examples = re.findall(r"```stet\n(.*?)```", (PACKAGE / "README.md").read_text(), re.DOTALL)
-    for number, (source, expected) in enumerate(zip(examples, EXAMPLE_OUTPUTS, strict=True), 1):
-        check_release(f"README.md's example {number}", source, expected)
-
-
-if __name__ == "__main__":
-    main()
