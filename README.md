@@ -1,10 +1,23 @@
 # steadyflash
-A flash layer whose writes and discards have a guaranteed delay, on a simulated NAND chip. After a power cut, it finds every page again in a guaranteed time.
+steadyflash is a Stet package that stores pages on a simulated NAND flash chip, and guarantees how long a write can take. It's for programs that can't wait, such as a rain gauge in a cloudburst.
 
-Flash has to copy a block's live pages elsewhere before it can erase the block. Doing that all at once stalls a write, so this package gives each write a small share. From the chip and the capacity that you ask for, it works out how large that share has to be, and so the longest that any write can take.
+Flash has to copy a block's live pages elsewhere before it can erase the block. Doing that cleaning all at once stalls a write, so this package gives each write a small share of it. These are its main promises, and all of them are proved:
 
-## Using it
-Add it to your program with `stet add DIR local/steadyflash`, where DIR is this folder. `stet release` then needs no other step, and no proof from you.
+- **No write or discard takes longer than `max_delay`** in simulated time. You learn that delay before your first write.
+- **Once your capacity is accepted, no write runs out of room.** If you ask a new layer for too much, you're told the largest capacity that works.
+- **A page reads as you last wrote it,** or as empty if you've discarded it since. Cleaning never loses a page or brings back an old value.
+- **A power cut loses no finished write or discard.** Reopening the chip finds every page within `max_reopening`.
+
+## Writing and reading
+Make a program and add the package, with this folder's path in place of DIR:
+
+```sh
+stet new gauge tool empty
+cd gauge
+stet add DIR local/steadyflash
+```
+
+Put this in src/main.stet, and run it with `stet run src/main.stet`. To ship it, run `stet release`, which needs no proof from you.
 
 ```stet
 import local/steadyflash { Flash, Geometry, Timings }
@@ -28,25 +41,29 @@ fn main() {
 
 | Call | What it does |
 |-|-|
-| `Flash(geometry, timings, capacity, deadline)` | Makes a layer of `capacity` pages on a blank chip. The deadline is optional. |
-| `Plan(geometry, timings, capacity, deadline)` | Works out `max_delay`, `max_reopening` and `copies_per_write` without making a chip. |
-| `flash.plan()` | Returns the layer's plan. |
-| `flash.write(page, contents)` | Writes a whole page, and returns the simulated time that it took. |
-| `flash.discard(page)` | Empties a page, and returns the simulated time that it took. |
-| `flash.read(page)` | Returns the page, or none if it was never written or has been discarded. |
-| `flash.read_into(page, edit buffer)` | Does the same without allocating, and returns whether there was a page. |
-| `flash.elapsed()` | Returns the chip's clock. |
+| `Flash(geometry, timings, capacity, deadline)` | It makes a layer of `capacity` pages on a blank chip. There's no deadline unless you give one. |
+| `Plan(geometry, timings, capacity, deadline)` | It works out `max_delay`, `max_reopening` and `copies_per_write` without making a chip. `flash.plan()` returns a layer's plan. |
+| `flash.write(page, contents)` | It writes a whole page, and returns the simulated time that it took. |
+| `flash.discard(page)` | It empties a page, and returns the simulated time that it took. |
+| `flash.read(page)` | It returns the page, or none if the page is empty. |
+| `flash.read_into(page, edit buffer)` | It reads without allocating, and returns false if the page is empty. |
+| `flash.elapsed()` | It returns the chip's clock. |
 
-The first two fail with `:too_little_spare(largest)`, which holds the largest capacity that works, or with `:deadline_too_short(shortest)` if none does. Reads and writes fail with `:no_such_page` or `:wrong_size`, or else with `PowerLost` after a cut. So does a discard, which has no size to get wrong.
+A discard costs what a write does, since it programs a marker that cleaning copies like any other page. So it gives no extra capacity, and doesn't make later writes quicker. It isn't a secure erase either, as the old bytes stay until their block is cleaned.
 
-A chip has at least two blocks, fewer than 2^32 pages and at most 2^48 bytes, and all of it is held in memory. Each timing is from 1us to a minute, and a capacity is at least 1. A value outside those ranges panics where it's made.
+For a whole rain gauge, run `stet run demo/main.stet` in this folder.
 
-demo/main.stet is a rain gauge that asks for too much, settles for what the refusal offers, and lives through a power cut. Run it with `stet run demo/main.stet`.
+## Choosing a capacity
+The fuller the chip, the more cleaning a write may have to carry. layer/plan.stet explains how that's worked out. These are the figures for the chip above:
 
-## What a discard costs
-A discard costs what a write does: one program and a share of the cleaning, in at most `max_delay`. If the page holds nothing already, it takes no time and changes nothing. A discarded page reads as one that was never written, in no time, until you write it again.
+| Capacity | Full | Most copies in a write | Guaranteed delay |
+|-:|-:|-:|-:|
+| 32,768 | 50% | 2 | 2.2ms |
+| 58,311 | 89% | 8 | 2.2ms |
+| 62,403 | 95% | 17 | 4.225ms |
+| 65,472 | 99.9% | 63 | 16.375ms |
 
-The program is of a *tombstone*, a page on the chip that says that yours was discarded. Without it, a reopening could find the old value and bring it back. Cleaning copies a tombstone like any live page until you write that page again, so discarding gives no extra capacity and doesn't make later writes quicker. It isn't a secure erase either: the old bytes stay on the chip until their block is cleaned.
+**The capacity that you're offered with no deadline can be far slower on average.** On this chip, that capacity is 65,472. Writing every page in order and then discarding each, five times over, averages 14.757ms a call there, and 0.228ms at a capacity of 65,409, though both have the same guaranteed delay. So give a deadline, or time your own workload before you take the offer.
 
 ## Cutting the power, and reopening
 ```stet
@@ -69,99 +86,51 @@ fn main() {
 
 | Call | What it does |
 |-|-|
-| `flash.cut_power(after)` | Cuts the power after that much more simulated time, or now if you leave it out. It replaces a cut that's still waiting. |
-| `flash.take_chip()` | Cuts the power if it's still on, and returns the chip. |
-| `chip.elapsed()` | Returns the chip's clock. |
-| `Flash.reopen(edit chip, capacity, deadline, cut_after)` | Makes a layer with the chip's pages, and the plan that a new one would have. The last two are optional. |
+| `flash.cut_power(after)` | It cuts the power after that much simulated time, or now if you give none. It replaces a cut that's still waiting. |
+| `flash.take_chip()` | It cuts the power if it's still on, and returns the chip, whose clock is `chip.elapsed()`. |
+| `Flash.reopen(edit chip, capacity, deadline, cut_after)` | It moves the chip into a new layer. The last two are optional. The deadline is for writes, and doesn't limit the reopening. |
 
-No chip operation begins at or after a cut. A read, program or copy that has begun is finished, so **half-programmed pages aren't simulated**. An erase stops at the cut, and spoils its block until it's erased again in full. A call that finishes all its work succeeds. One that's cut short fails with `PowerLost`, as does every later read, write or discard on that layer. A write that fails that way may still have stored its page, and a discard may still have emptied it.
+No chip operation begins at or after a cut. A read, program or copy that has begun is finished, but an erase stops, and spoils its block until it's erased again. A call that's cut short fails with `PowerLost`, though **a write or discard that fails that way may still have taken effect**.
 
-A reopening is refused for the first of these that applies:
-1. Your capacity leaves less than one block spare. It's refused just as a new layer would be. The chip hasn't been read by then, so **the capacity that's offered may not be the chip's own**.
-2. Your deadline is shorter than your capacity's guaranteed delay. `:deadline_too_short` holds that delay, whether the chip is blank or written.
-3. The chip was written with another capacity, which `OtherCapacity { capacity }` holds.
+If a reopening finishes before `cut_after`, that cut is waiting in the new layer. If it fails, you still have the chip and can try again. Taking or reopening a chip that has already moved panics, and `flash.has_chip()` and `chip.is_present()` say where it is.
 
-The first two take no time, change nothing and come before any cut. If you try again with the capacity or deadline that each refusal names, and keep the other as it was, then with no cut the chip reopens after four refusals at most.
+## Refusals
+**A plan or a new layer** is refused if its capacity leaves less than one block spare, or needs a longer delay than your deadline. `:too_little_spare(largest)` holds the largest capacity that works, and every smaller one works too. If none does, `:deadline_too_short(shortest)` holds the time for one program and one erase. That's enough for a capacity of 1, but yours may need longer.
 
-A reopening fails with `PowerLost` if `cut_after` cuts it short. If it finishes first, that cut is still waiting in the new layer. After any failure you still have the chip, and can try again.
+**A read, write or discard** is refused with `:no_such_page` for a page outside the capacity, then with `:wrong_size` for a buffer that isn't the size of a page, and then with `PowerLost` if the power is off. It changes nothing.
 
-A reopening that succeeds moves the chip into the new layer. Reopening it again without taking it back panics, and so does taking a layer's chip twice. `chip.is_present()` and `flash.has_chip()` say where it is.
+**A reopening** is refused for the first of these that applies:
+1. Your capacity leaves less than one block spare, which is refused just as for a new layer. The capacity that's offered may not be the chip's own.
+2. Your deadline is shorter than your capacity's delay, which `:deadline_too_short` holds.
+3. The chip was written with another capacity, which `OtherCapacity { capacity }` holds. That applies even if all its pages have been discarded.
 
-## How the delay is derived
-Take `B` blocks of `P` pages, and a capacity of `C`. Just after the first write to a new block, the other blocks hold at most `C - 1` live pages, so one of them has at most `v = (C - 1) / (B - 1)`. Copying those into the new block leaves room for `P - v` writes, and they share the `v` copies and the erase as evenly as the timings allow. The delay is one program plus the largest share.
-
-Any block with at most `v` live pages will do, so nothing searches for the emptiest. A block joins a queue when it gets that low, and the one at the front is cleaned next.
-
-On the chip above:
-
-| Capacity | Full | Most copies in a write | Guaranteed delay |
-|-:|-:|-:|-:|
-| 32,768 | 50% | 2 | 2.2 ms |
-| 58,311 | 89% | 8 | 2.2 ms |
-| 62,403 | 95% | 17 | 4.225 ms |
-| 65,472 | 99.9% | 63 | 16.375 ms |
-| 65,473 | | | refused |
-
-In real time, a random write to that chip at 80% full took about 370 ns, cleaning included (bench/main.stet).
-
-## How the reopening bound is derived
-Each page's spare bytes hold its number, the capacity, a sequence number and whether it's a tombstone, in 17 of the 32 that it may have. So one look at each page of the chip finds every page's latest value. A cut leaves cleaning at most one write's share behind, and the reopening does that share. `max_reopening` is one read for each page, plus `max_delay`. On the chip above at a capacity of 58,000, that's 1,640.6 ms.
-
-Taking and reopening a chip doesn't copy its pages' bytes. It does need about 40 more bytes of memory for each page, until the old layer and the emptied chip are dropped.
+None of those programs or erases anything. The first two take no time, change nothing and come before any cut. If you try again with the capacity or deadline that each refusal names, and keep the other as it was, then with no cut the chip reopens after four refusals at most.
 
 ## What's proved
-These hold for every chip, every accepted capacity and every order of calls, if there's memory for the chip and it sees fewer than 2^62 programs in its life. They hold for a reopened layer as for a new one, from its first write.
+The proofs cover every chip, every accepted capacity and every order of calls, on new and reopened layers alike. They assume that the chip fits in memory, and sees fewer than 2^62 programs in its life. Beside the four promises at the top, they show the following.
 
-**Writes and discards**
-- None takes longer in simulated time than `max_delay`, which is within your deadline if you gave one.
-- Each one finishes, and none runs out of room, breaks a rule of the chip or allocates.
-- One that isn't refused succeeds, unless a cut is due in less than `max_delay`.
-- Discarding a page that holds nothing takes no time and changes nothing.
-- Any other write or discard that succeeds is one program, at most `copies_per_write` copies and at most one erase. The time that it returns is exactly the sum of those.
-
-**Reads**
-- A read returns what was last written to the page, unless it has been discarded since. Cleaning never loses a page, or revives the old value of one that was overwritten midway.
-- A discarded page reads as never written until it's written again, through any other writes, discards, cuts and reopenings. Discarding it changes no other page.
-- A read that isn't refused succeeds. It takes exactly one chip read, or no time if the page holds nothing, and does no cleaning.
-
-**Refused reads, writes and discards**
-- A call is refused if its page is outside the capacity, its buffer isn't the size of a page, or the power is already off. It then changes nothing.
-- Its failure names what's really wrong, and only blames the power if the page and the size are good.
-
-**Cuts and reopenings**
-- A write or discard that's cut short may still have taken effect. Its page is whole, either as it was or as you asked, and no other page changes.
-- Taking the chip and reopening it changes no page, however many reopenings are refused or cut on the way. So no page is lost or made up, no older value comes back, and a later cut doesn't change what a reopening found.
-- No reopening takes longer in simulated time than `max_reopening`, which is one read for each page of the chip plus `max_delay`. Your deadline doesn't limit it.
-- A reopening whose capacity leaves less than one block spare is refused just as a new layer would be. Any other whose deadline is shorter than its capacity's delay is refused with `:deadline_too_short`, which holds that delay. Neither refusal takes any time or changes anything, whatever is on the chip and whatever cut you ask for.
-- A reopening's only other refusal is for a chip that was written with another capacity, which it names. Such a chip never reopens with the wrong capacity, though that's only tested for one whose pages are all discarded.
-- A refused reopening programs and erases nothing. Any other succeeds, with a new layer's plan, unless you ask for a cut in less than `max_reopening`.
-- With no cut, following each refusal as above reopens the chip with all its pages after four refusals at most, whatever capacity and deadline you start from.
-- Making a layer doesn't panic, and nor does taking or reopening a chip that's there.
-
-**Capacities and deadlines for a plan or a new layer**
-- The capacity in `:too_little_spare` is the largest that's accepted with the same deadline, and every smaller one is accepted too. With no deadline, it's all but one block.
-- The deadline in `:deadline_too_short` is one program and one erase. No capacity is accepted with less. It's enough for a capacity of 1, but yours may need longer.
-- A deadline never changes the plan. It refuses a plan whose delay is longer, and no other.
-- No other number of copies per write would shorten the delay that's derived above, or make a refused capacity fit.
-- Whenever a block has to be chosen for cleaning, the queue has one at its front that's empty enough.
-
-**The simulated chip**
-- A block's pages are programmed one at a time and in order, and keep their bytes and spare bytes until the whole block is erased. A spoiled block has no pages and gains none, and no block changes without power.
-- No program or erase is free. Each changes at most one block, and takes at least its stated time, unless it's an erase that a cut spoils.
-
-## Where the proofs stop
-- They're about the simulated chip. Half-programmed pages, wear and bad blocks aren't simulated.
-- Only the chip's work counts as simulated time. Nothing is proved about real time. A write that copies may look through a whole block's entries in memory to find a live page, so its real time can grow with the pages in a block.
-- The chip's clock stops after about 36,000 simulated years. From then on nothing adds to `elapsed()`. All else still holds: a write or discard still returns its own time, and a cut still comes when it's due.
-- No claim says that a reopening learns only by reading. That rests on the chip's contents being private to layer/nand.stet.
-- The ranges of a geometry, a timing and a capacity are checked at run time, where your code makes them.
-- A chip that's too large for the machine's memory isn't refused. The program runs out of memory.
+- A successful write is one program, at most `copies_per_write` copies and at most one erase, and returns exactly their time. The same goes for discarding a page that isn't empty. Neither call allocates.
+- A read takes one chip read, and does no cleaning. Reading or discarding an empty page takes no time and changes nothing.
+- A call that isn't refused succeeds, unless a cut is due within its bound, or it takes or reopens a chip that has already moved. A write or discard that's cut short leaves its page as it was or as you asked, and changes no other.
+- A reopening changes no page, however often it's refused or cut, and gives the plan that a new layer would have. Its bound is one read for each page of the chip, plus `max_delay`.
+- The refusals are as described above, apart from two details that are only tested.
+- A deadline never changes the plan, and no other number of copies per write would give a plan with a shorter delay.
+- The chip programs a block's pages in order, and keeps them until the block is erased. No program or erase is free.
 
 ## What's only tested
-- A write's choice of a block to clean takes constant time, and so does keeping the queue. test/constant_time.py counts the instructions in every write of a few workloads, and fails if the slowest has even one more with 512 blocks than with 16, or with 128 pages in a block than with 4 when there's nothing to copy. It makes the first of those comparisons for discards too, on a full chip. It counts a development build. It needs valgrind, and is skipped without it. Real time does grow once the tables outgrow the cache: the benchmark times a write of tiny pages at about 35 ns with 64 blocks, 45 ns with 4,096 and 250 ns with 262,144.
-- The delay isn't padded. On tiny chips, trying every write in every reachable state finds one that takes exactly `max_delay`.
-- Where a cut is due within a write's, a discard's or a reopening's bound, the call succeeds if it finishes all its work first. The tests try cuts on each side of that line.
-- A chip still counts as written with its capacity once every page is discarded.
-- A reopening's cut comes when you asked, and is still waiting if the reopening finishes first.
-- A program that adds the package can be released. Its release proves some of the package's claims again, by a search of its own, so the tests fail if any of those searches is long. test/release_readme_examples.py releases the two examples above. test/release_demo.py releases the demo, and test/release_all_calls.py a gauge that reads its chip from its input and makes every call. slow/release_each_call.py tries the calls one at a time, and has to be run by hand.
-- The wording of the failures, and the demo.
+- Choosing a block to clean takes constant time. test/constant_time.py checks that the slowest write or discard runs no more instructions with 512 blocks than with 16. It's skipped without valgrind.
+- The delay isn't padded. On tiny chips, trying every write in every state finds one that takes exactly `max_delay`.
+- A call that finishes all its work succeeds, even if a cut was due within its bound. A reopening's cut comes when you asked, or is still waiting afterward.
+- Of the refusals, it's only tested that a bad page is named before a bad size, and that a chip whose pages are all discarded keeps its capacity.
+- A program that adds the package can be released, with no long search for a proof. The scripts in test/ release both examples above, the demo, and a gauge that makes every call.
+- The wording of the failures and the demo's output are tested too.
+
+To check all of this, run `stet prove --thorough` and `stet test --thorough --scripts`. slow/release_each_call.py releases the calls one at a time, and has to be run by hand.
+
+## Limits
+- Half-programmed pages, wear and bad blocks aren't simulated. A page may have 32 spare bytes, and the layer uses 17.
+- Only the chip's work counts as simulated time. Real time can grow with the pages in a block, and once the tables outgrow the cache. bench/main.stet measures it.
+- A chip has at least two blocks, fewer than 2^32 pages and at most 2^48 bytes. Each timing is from 1us to a minute, and a capacity is at least 1. A value outside those ranges panics where it's made.
+- The whole chip is held in memory, and one that's too large ends the program. Taking and reopening it doesn't copy its pages, but needs about 40 more bytes for each until the old layer and chip are dropped.
+- The chip's clock stops after about 36,000 simulated years. Calls still return their own time after that, and cuts still come when they're due.
+- No claim says that a reopening learns about the chip only by reading it. That rests on the chip's contents being private to layer/nand.stet.
