@@ -11,7 +11,7 @@
 part page_log_lemmas, page_log_resume
 
 import ./block_queue { BlockQueue }
-import ./nand { Nand, Geometry, PowerLost, Spare, Tally, Timings, micros_of_work }
+import ./nand { Geometry, Nand, PowerLost, Spare, Tally, Timings, micros_of_work }
 import ./page_map { PageMap, addresses_decide_counts, count_finds_pages, some_block_is_sparse }
 import ./plan { Plan, follows_from_capacity, keeps_up }
 import ./survey { is_survey_of }
